@@ -1,0 +1,79 @@
+// Reads word counts and ranks them. A count is held as its logarithm, so it can be of any size.
+import ./logs
+
+pub table LineProblem | message: Str {
+  bad_count           | "the count has to be a whole number, written with digits alone"
+  too_many_fields     | "expected one word and one count"
+  mixed_lines         | "either every count has a word, or none has"
+  repeated_word       | "this word was listed already"
+}
+
+pub type InputError = bad_line(number: Int, problem: LineProblem) | nothing_counted
+
+// The order of the two fields in a line.
+pub type Layout = word_first | count_first
+
+// Word counts, from the most common word to the least.
+pub type Ranking { pub readonly log_counts: List<F64>, pub readonly log_total: F64 }
+
+pub fn Ranking.new(take log_counts: List<F64>) -> Ranking {
+  log_counts.sort_with((a, b) => a > b)
+  log_total = logs.sum(log_counts.size, at => log_counts[at])
+  Ranking { log_counts, log_total }
+}
+
+pub fn Ranking.word_count(self) -> Size { @log_counts.size }
+
+// Reads a line for each word, such as "the 120", or just "120". Blank lines are skipped.
+pub fn parse(input: [u8], layout: Layout) -> Ranking {
+  body = input.strip_prefix(byte_order_mark) else input
+  var tally = Tally {}, number = 0
+  for line in body.split('\n') {
+    number += 1
+    tally.add_line(line, layout) catch problem { fail InputError.bad_line(number, problem) }
+  }
+
+  if tally.log_counts.all(log_count => log_count == logs.of_zero) {
+    fail InputError.nothing_counted
+  }
+
+  Ranking(take tally.log_counts)
+}
+
+const byte_order_mark: [u8] = [0xef, 0xbb, 0xbf]
+
+// The lines that have been read so far. `words` stays empty if they are bare counts.
+type Tally { log_counts: List<F64> = [], words: Set<List<u8>> = Set() }
+
+// Lines with and without words can't be mixed, since "1984" could be a word that lost its count.
+fn Tally.add_line(edit self, line: [u8], layout: Layout) {
+  match line.words().list() {
+    [] => {}
+    [digits] => {
+      if not @words.is_empty() { fail LineProblem.mixed_lines }
+      @log_counts.push(log_of_count(digits))
+    }
+    [first, second] => {
+      if @words.size != @log_counts.size { fail LineProblem.mixed_lines }
+      (word, digits) = if layout == :word_first { (first, second) } else { (second, first) }
+      log_count = log_of_count(digits)
+      if @words.has(word) { fail LineProblem.repeated_word }
+      @words.add(word)
+      @log_counts.push(log_count)
+    }
+    else => fail LineProblem.too_many_fields
+  }
+}
+
+// Digits after this many are too small to change a float, and only add to the count's scale.
+const significant_digits = 18
+
+fn log_of_count(digits: [u8]) -> F64 {
+  if not digits.all(byte => byte.is_digit()) { fail LineProblem.bad_count }
+  significant = digits[digits.skip(0, "0")..]
+  if significant.is_empty() { return logs.of_zero }
+
+  leading = significant.first_items(significant_digits)
+  value = leading.to_float() else panic("a few digits always make a float")
+  value.ln() + F64(significant.size - leading.size) * 10.0.ln()
+}
