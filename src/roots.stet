@@ -1,0 +1,51 @@
+// Finds where a function of one number crosses zero.
+
+// A point, and the function's value there.
+pub data Sample { at: F64, value: F64 }
+
+// The search ends when the bracket has shrunk by this factor, or has no float inside it.
+const tolerance = 1e-14
+
+// Interpolation usually ends in about ten steps. If it stalls, halving is sure to end in the rest.
+const interpolation_steps = 24
+const max_steps = interpolation_steps + 48
+
+// Narrows a bracket by the Illinois method. `f` is zero or more at `inside` and negative at
+// `outside`, which may be in either order. Returns the last point that was still inside.
+pub fn crossing(inside: Sample, outside: Sample, f: fn(F64) -> F64) -> F64 {
+  min_width = (outside.at - inside.at).abs() * tolerance
+  var near = inside, far = outside, was_inside: Bool? = none
+  for step in 0..max_steps {
+    if near.value == 0.0 or (far.at - near.at).abs() <= min_width { break }
+
+    at = next_point(near, far, may_interpolate: step < interpolation_steps) else break
+    value = f(at)
+    is_inside = value >= 0.0
+
+    // An end that has stayed put twice gets less weight, which draws the next point toward it.
+    weight = if was_inside == is_inside { 0.5 } else { 1.0 }
+    if is_inside {
+      near = Sample { at, value }
+      far.value *= weight
+    } else {
+      far = Sample { at, value }
+      near.value *= weight
+    }
+
+    was_inside = is_inside
+  }
+
+  near.at
+}
+
+// Returns a point strictly between the two, or none if they are neighboring floats.
+fn next_point(near: Sample, far: Sample, may_interpolate: Bool) -> F64? {
+  width = far.at - near.at
+  on_line = near.at + width * (near.value / (near.value - far.value))
+  if may_interpolate and is_between(on_line, near.at, far.at) { return on_line }
+
+  middle = near.at + width / 2.0
+  if is_between(middle, near.at, far.at) { middle } else { none }
+}
+
+fn is_between(x: F64, a: F64, b: F64) -> Bool { a < x < b or b < x < a }
