@@ -1,0 +1,33 @@
+// The user's bounds on the exponent and the offset.
+
+// A negative exponent would rise with rank, and an offset of -1 or less has no curve at rank 1.
+pub type Exponent = F64 where 0.0 <= it <= F64.max_value(), "has to be 0 or more"
+pub type Offset = F64 where -1.0 < it <= F64.max_value(), "has to be more than -1"
+
+pub data Range { low: F64, high: F64 } where -1.0 < low <= high <= F64.max_value()
+pub data Bounds { exponent: Range, offset: Range } where exponent.low >= 0.0
+
+// Where an estimate lies in its range. A parameter is fixed if its two bounds are equal.
+pub type Landing = inside | on_lower | on_upper | fixed
+
+pub fn Range.has(self, value: F64) -> Bool { @low <= value <= @high }
+
+pub fn Range.is_fixed(self) -> Bool { @low == @high }
+
+pub fn Range.landing(self, value: F64) -> Landing {
+  require @has(value)
+
+  if @is_fixed() { return :fixed }
+  if value == @low { return :on_lower }
+  if value == @high { return :on_upper }
+  :inside
+}
+
+// A search can miss by about this much through rounding, as a fraction of 1 + the value.
+const search_error = 1e-9
+
+// Moves a value onto the nearer bound if only rounding keeps it off, so that it gets flagged.
+pub fn Range.snap(self, value: F64) -> F64 {
+  nearer = if value - @low <= @high - value { @low } else { @high }
+  if (value - nearer).abs() <= search_error * (1.0 + nearer) { nearer } else { value }
+}

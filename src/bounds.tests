@@ -1,0 +1,11 @@
+const range = Range { low: 0.0, high: 10.0 }
+
+expect range.landing(0.0) == :on_lower
+expect range.landing(10.0) == :on_upper
+expect range.landing(9.99999) == :inside
+expect Range { low: 2.0, high: 2.0 }.landing(2.0) == :fixed
+
+expect range.snap(1e-13) == 0.0
+expect range.snap(10.0 - 1e-12) == 10.0
+expect range.snap(1e-6) == 1e-6
+expect Range { low: 0.0, high: 1e-12 }.snap(9e-13) == 1e-12

@@ -1,0 +1,88 @@
+// Finds the most likely pair within the bounds.
+//
+// At each offset there's one best exponent, since the log-likelihood is concave in it. Those pairs
+// form a *ridge*, which may have several peaks. So the search walks the whole ridge in small steps,
+// and climbs every peak that it passes.
+import ./bounds { Bounds, Range }
+import ./counts { Ranking }
+import ./likelihood { Family }
+import ./roots { Sample }
+
+// A pair, and its cost, which is ln(-log-likelihood).
+pub data Fit { exponent: F64, offset: F64, cost: F64 }
+
+// `points` are in order of offset. They include both ends of its range, and every peak.
+pub data Ridge { points: List<Fit>, best: Fit }
+
+// From one step of the walk to the next, 1 + offset grows by at most this factor.
+const offset_step = 1.5
+
+// Until it passes the best exponent, the search for it grows by this factor.
+const exponent_step = 4.0
+
+pub fn walk_ridge(ranking: Ranking, bounds: Bounds) -> Ridge {
+  var points = List<Fit>(), rising: Sample? = none
+  for offset in offset_grid(bounds.offset) {
+    (fit, slope) = ridge_point(ranking, bounds.exponent, offset)
+    here = Sample { at: offset, value: slope }
+    if slope < 0.0 and rising is some(before) { points.push(peak(ranking, bounds, before, here)) }
+    points.push(fit)
+    rising = if slope > 0.0 { here } else { none }
+  }
+
+  best = points.min_by(point => point.cost) else panic("the grid is never empty")
+  Ridge { points, best }
+}
+
+// Returns the best fit that has this family's offset.
+pub fn best_in(family: Family, exponents: Range) -> Fit {
+  fit_in(family, exponents.snap(best_exponent(family, exponents)))
+}
+
+pub fn fit_in(family: Family, exponent: F64) -> Fit {
+  Fit { exponent, offset: family.offset, cost: family.cost(exponent) }
+}
+
+// Returns the ridge's point at an offset, and a number whose sign is that of its slope there.
+fn ridge_point(ranking: Ranking, exponents: Range, offset: F64) -> (Fit, F64) {
+  family = Family(ranking, offset)
+  fit = best_in(family, exponents)
+  (fit, family.offset_slope(fit.exponent))
+}
+
+fn peak(ranking: Ranking, bounds: Bounds, rising: Sample, falling: Sample) -> Fit {
+  offset = roots.crossing(rising, falling, at => ridge_point(ranking, bounds.exponent, at).1)
+  best_in(Family(ranking, bounds.offset.snap(offset)), bounds.exponent)
+}
+
+// The upper bound may be many powers of ten too high, so this brackets the answer from below.
+fn best_exponent(family: Family, exponents: Range) -> F64 {
+  var rising = Sample { at: exponents.low, value: family.exponent_slope(exponents.low) }
+  while rising.value > 0.0 and rising.at < exponents.high {
+    at = min(max(rising.at * exponent_step, family.gentle_exponent()), exponents.high)
+    next = Sample { at, value: family.exponent_slope(at) }
+    if next.value < 0.0 {
+      return roots.crossing(rising, next, x => family.exponent_slope(x))
+    }
+
+    rising = next
+  }
+
+  rising.at
+}
+
+// Returns both bounds, and offsets between them that are evenly spaced in ln(1 + offset).
+fn offset_grid(offsets: Range) -> List<F64> {
+  start = offsets.low.log1p()
+  span = offsets.high.log1p() - start
+  steps = (span / offset_step.ln()).ceil().to_int() else panic("the bounds are finite")
+
+  var grid: List<F64> = [offsets.low]
+  for step in 1..steps {
+    offset = (start + span * F64(step) / F64(steps)).expm1()
+    if offsets.low < offset < offsets.high { grid.push(offset) }
+  }
+
+  if not offsets.is_fixed() { grid.push(offsets.high) }
+  grid
+}

@@ -1,0 +1,53 @@
+import ./helpers { SmallBounds, SmallCounts, bounded, curve_counts, floats, pairs_within }
+import ./helpers { plain_log_likelihood, ranked }
+
+fn best_fit(counts: [F64], bounds: Bounds) -> Fit { walk_ridge(ranked(counts), bounds).best }
+
+test "counts that follow a curve give back its parameters" {
+  exponent = each(0.3, 1.1, 6.0)
+  offset = each(-0.7, 2.7, 150.0)
+  best = best_fit(curve_counts(200, exponent, offset, top: 1e6), bounded(offsets: (-0.9, 1000.0)))
+  expect best.exponent.is_near(exponent, 1e-7)
+  expect best.offset.is_near(offset, 1e-6)
+}
+
+test "no pair on a grid beats the best fit" (counts: SmallCounts, small: SmallBounds) {
+  values = floats(counts)
+  bounds = small.bounds()
+  best = best_fit(values, bounds)
+  expect bounds.exponent.has(best.exponent) and bounds.offset.has(best.offset)
+
+  log_likelihood = plain_log_likelihood(values, best.exponent, best.offset)
+  expect (-best.cost.exp()).is_near(log_likelihood, 1e-6)
+  for (exponent, offset) in pairs_within(bounds) {
+    expect plain_log_likelihood(values, exponent, offset) <= log_likelihood + 1e-6
+  }
+}
+
+test "a best fit that's outside the bounds lands on them" {
+  counts = curve_counts(50, 1.2, 3.0, top: 1e6)
+  expect best_fit(counts, bounded(exponents: (0.0, 1.0))).exponent == 1.0
+  expect best_fit(counts, bounded(exponents: (2.0, 5.0))).exponent == 2.0
+  expect best_fit(counts, bounded(offsets: (0.0, 1.0))).offset == 1.0
+  expect best_fit(counts, bounded(offsets: (7.0, 9.0))).offset == 7.0
+}
+
+test "a best fit that's exactly on a bound lands on it" {
+  counts = curve_counts(each(5, 50, 300), 1.0, 0.0, top: 1e6)
+  expect best_fit(counts, bounded()).offset == 0.0
+  expect best_fit(counts, bounded(offsets: (-0.5, 0.0))).offset == 0.0
+  expect best_fit(counts, bounded((1.0, 2.0), (-0.5, 5.0))).exponent == 1.0
+  expect best_fit(counts, bounded((0.0, 1.0), (-0.5, 5.0))).exponent == 1.0
+}
+
+test "the widest bounds give the same answer" {
+  widest = bounded((0.0, F64.max_value()), ((-1.0).nextafter(0.0), F64.max_value()))
+  best = best_fit(curve_counts(10, 1.1, 2.7, top: 1e6), widest)
+  expect best.exponent.is_near(1.1, 1e-8) and best.offset.is_near(2.7, 1e-8)
+}
+
+test "a steep curve is recovered from counts that span thousands of digits" {
+  ranking = Ranking(List.filled_by(6, at => 9000.0 - 4000.0 * (F64(at + 3) / 3.0).ln()))
+  best = walk_ridge(ranking, bounded((0.0, 1e6), (2.0, 2.0))).best
+  expect best.exponent.is_near(4000.0, 1e-7)
+}
