@@ -1,0 +1,20 @@
+import ./logs
+
+const range = Range { low: -0.12345678, high: 2.0 }
+
+expect parameter(1.23456789, range) == "1.234568"
+expect parameter(-1e-13, range) == "0"
+expect parameter(2.0, range) == "2 (on its upper bound)"
+expect parameter(1.5, Range { low: 1.5, high: 1.5 }) == "1.5 (fixed by its bounds)"
+
+test "rounding never shows a value outside its bounds, or on one that it isn't on" {
+  expect parameter(-0.12345678, range) == "-0.12345678 (on its lower bound)"
+  expect parameter(-0.1234567, range) == "-0.1234567"
+  expect parameter(1.9999999, range) == "1.9999999"
+}
+
+expect log_likelihood(1234.5.ln()) == "-1234.5000"
+expect log_likelihood(logs.of_zero) == "0.0000"
+expect log_likelihood(2.5e12.ln()) == "-2.500000000e12"
+expect log_likelihood(9.99999999999e12.ln()) == "-1.000000000e13"
+expect log_likelihood(2.5.ln() + 4000.0 * 10.0.ln()) == "-2.500000000e4000"
