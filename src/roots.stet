@@ -38,6 +38,21 @@ pub fn crossing(inside: Sample, outside: Sample, f: fn(F64) -> F64) -> F64 {
   near.at
 }
 
+// Returns where a falling function reaches zero, or the nearer limit if it doesn't between them.
+// `high` may be many powers of ten too high, so this brackets the answer from below, trying nothing
+// between `low` and the positive `first_guess`.
+pub fn crossing_above(low: F64, high: F64, first_guess: F64, f: fn(F64) -> F64) -> F64 {
+  var inside = Sample { at: low, value: f(low) }
+  while inside.value > 0.0 and inside.at < high {
+    at = min(max(inside.at * 4.0, first_guess), high)
+    next = Sample { at, value: f(at) }
+    if next.value < 0.0 { return crossing(inside, next, f) }
+    inside = next
+  }
+
+  inside.at
+}
+
 // Returns a point strictly between the two, or none if they are neighboring floats.
 fn next_point(near: Sample, far: Sample, may_interpolate: Bool) -> F64? {
   width = far.at - near.at

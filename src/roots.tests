@@ -27,3 +27,7 @@ test "functions that defeat interpolation are still solved" {
 }
 
 expect solve(2.0, 5.0, x => 2.0 - x) == 2.0
+
+expect crossing_above(0.0, 1e300, 1.0, x => 5.0 - x.ln()).is_near(5.0.exp(), 1e-10)
+expect crossing_above(0.0, 10.0, 1.0, x => 20.0 - x) == 10.0
+expect crossing_above(3.0, 10.0, 1.0, x => 2.0 - x) == 3.0

@@ -17,9 +17,6 @@ pub data Ridge { points: List<Fit>, best: Fit }
 // From one step of the walk to the next, 1 + offset grows by at most this factor.
 const offset_step = 1.5
 
-// Until it passes the best exponent, the search for it grows by this factor.
-const exponent_step = 4.0
-
 pub fn walk_ridge(ranking: Ranking, bounds: Bounds) -> Ridge {
   var points = List<Fit>(), rising: Sample? = none
   for offset in offset_grid(bounds.offset) {
@@ -36,7 +33,13 @@ pub fn walk_ridge(ranking: Ranking, bounds: Bounds) -> Ridge {
 
 // Returns the best fit that has this family's offset.
 pub fn best_in(family: Family, exponents: Range) -> Fit {
-  fit_in(family, exponents.snap(best_exponent(family, exponents)))
+  exponent = roots.crossing_above(
+    exponents.low,
+    exponents.high,
+    family.gentle_exponent(),
+    at => family.exponent_slope(at),
+  )
+  fit_in(family, exponents.snap(exponent))
 }
 
 pub fn fit_in(family: Family, exponent: F64) -> Fit {
@@ -53,22 +56,6 @@ fn ridge_point(ranking: Ranking, exponents: Range, offset: F64) -> (Fit, F64) {
 fn peak(ranking: Ranking, bounds: Bounds, rising: Sample, falling: Sample) -> Fit {
   offset = roots.crossing(rising, falling, at => ridge_point(ranking, bounds.exponent, at).1)
   best_in(Family(ranking, bounds.offset.snap(offset)), bounds.exponent)
-}
-
-// The upper bound may be many powers of ten too high, so this brackets the answer from below.
-fn best_exponent(family: Family, exponents: Range) -> F64 {
-  var rising = Sample { at: exponents.low, value: family.exponent_slope(exponents.low) }
-  while rising.value > 0.0 and rising.at < exponents.high {
-    at = min(max(rising.at * exponent_step, family.gentle_exponent()), exponents.high)
-    next = Sample { at, value: family.exponent_slope(at) }
-    if next.value < 0.0 {
-      return roots.crossing(rising, next, x => family.exponent_slope(x))
-    }
-
-    rising = next
-  }
-
-  rising.at
 }
 
 // Returns both bounds, and offsets between them that are evenly spaced in ln(1 + offset).
