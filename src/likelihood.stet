@@ -49,6 +49,18 @@ pub fn Family.gentle_exponent(self) -> F64 {
   if @distances.last() is some(farthest) { 1.0 / farthest } else { 1.0 }
 }
 
+// Returns the cost of giving each word its own share of the total, which no curve can beat.
+pub fn lowest_possible_cost(ranking: Ranking) -> F64 {
+  logs.sum(ranking.word_count(), at => {
+    log_count = ranking.log_counts[at]
+    if log_count == logs.of_zero {
+      log_count
+    } else {
+      log_count + (ranking.log_total - log_count).ln()
+    }
+  })
+}
+
 fn Family.log_tail_weight(self, exponent: F64) -> F64 {
   logs.sum(@distances.size, at => -exponent * @distances[at])
 }

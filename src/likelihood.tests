@@ -51,3 +51,8 @@ test "a lone word is certain" {
   ranking = ranked([7.0])
   expect Family(ranking, 2.0).cost(1.5) == logs.of_zero
 }
+
+test "the lowest possible cost is that of the words' own shares" {
+  expected = -3.0 * 0.75.ln() - 0.25.ln()
+  expect lowest_possible_cost(ranked([3.0, 1.0, 0.0])).exp().is_near(expected, 1e-12)
+}

@@ -1,0 +1,123 @@
+// Decides whether the counts separate the exponent from the offset.
+//
+// It's a likelihood-ratio test: a pair fits *about as well* as the best one if the counts can't
+// reject it at the 95% level. The two can't be separated if such pairs are quite different.
+import ./bounds { Bounds, Range }
+import ./counts { Ranking }
+import ./likelihood { Family }
+import ./logs
+import ./roots { Sample }
+import ./search { Fit, Ridge }
+
+// Only `separated` holds the best pair, so a report has no way to show it otherwise.
+pub type Verdict = separated(Fit) | inseparable(best_cost: F64, reason: Reason)
+pub type Reason = too_few_words | even_counts | rivals(Fit, Fit)
+
+// Half the 95th percentile of chi-squared with one degree of freedom.
+const max_log_likelihood_drop = 1.920729410347062
+
+pub fn judge(ranking: Ranking, bounds: Bounds) -> Verdict {
+  ridge = search.walk_ridge(ranking, bounds)
+  best = ridge.best
+
+  // Narrow bounds could hide these two cases, by leaving no room for a rival.
+  free = [bounds.exponent, bounds.offset].count(range => not range.is_fixed())
+  if ranking.word_count() <= free { return :inseparable(best.cost, :too_few_words) }
+  if free == 2 and is_even(ranking) { return :inseparable(best.cost, :even_counts) }
+
+  match find_rivals(ranking, bounds, ridge) {
+    some((a, b)) => :inseparable(best.cost, :rivals(a, b))
+    none => :separated(best)
+  }
+}
+
+// An exponent has to double, and by enough to matter near 0. An offset is measured as 1 + offset.
+// It has to change more, as it only shapes the first ranks, and so is known less precisely.
+fn is_quite_different(lower: Fit, higher: Fit) -> Bool {
+  higher.exponent >= max(2.0 * lower.exponent, lower.exponent + 0.25)
+    or 1.0 + higher.offset >= 4.0 * (1.0 + lower.offset)
+}
+
+// True if a level curve fits about as well as any probabilities at all could. It has the exponent
+// 0, and any offset.
+fn is_even(ranking: Ranking) -> Bool {
+  level_cost = Family(ranking, 0.0).cost(0.0)
+  Standard(ranking, likelihood.lowest_possible_cost(ranking)).margin(level_cost) >= 0.0
+}
+
+// Looks along the ridge first. If the offset's bounds cut that short, the exponent may still be
+// loose, so it then looks across the ridge, at its ends and at its peak.
+fn find_rivals(ranking: Ranking, bounds: Bounds, ridge: Ridge) -> (Fit, Fit)? {
+  standard = Standard(ranking, ridge.best.cost)
+  first = ridge_end(ranking, bounds.exponent, standard, ridge.points)
+  last = ridge_end(ranking, bounds.exponent, standard, ridge.points.reversed())
+  if is_quite_different(first, last) { return (first, last) }
+
+  var gentlest = ridge.best, steepest = ridge.best
+  for fit in [first, ridge.best, last] {
+    family = Family(ranking, fit.offset)
+    gentle = gentlest_in(family, bounds.exponent, standard, fit)
+    steep = steepest_in(family, bounds.exponent, standard, fit)
+    if gentle.exponent < gentlest.exponent { gentlest = gentle }
+    if steep.exponent > steepest.exponent { steepest = steep }
+  }
+
+  if is_quite_different(gentlest, steepest) { (gentlest, steepest) } else { none }
+}
+
+// Follows the ridge through `points`, and returns the first pair that meets the standard.
+fn ridge_end(ranking: Ranking, exponents: Range, standard: Standard, points: [Fit]) -> Fit {
+  found = points.find_where(point => standard.margin(point.cost) >= 0.0)
+    else panic("the best point meets its own standard")
+  if found == 0 { return points[0] }
+
+  offset = roots.crossing(
+    Sample { at: points[found].offset, value: standard.margin(points[found].cost) },
+    Sample { at: points[found - 1].offset, value: standard.margin(points[found - 1].cost) },
+    at => standard.margin(search.best_in(Family(ranking, at), exponents).cost),
+  )
+  search.best_in(Family(ranking, offset), exponents)
+}
+
+// Returns the family's lowest exponent that meets the standard, as `start` does.
+fn gentlest_in(family: Family, exponents: Range, standard: Standard, start: Fit) -> Fit {
+  lowest = search.fit_in(family, exponents.low)
+  if standard.margin(lowest.cost) >= 0.0 { return lowest }
+
+  exponent = roots.crossing(
+    Sample { at: start.exponent, value: standard.margin(start.cost) },
+    Sample { at: lowest.exponent, value: standard.margin(lowest.cost) },
+    at => standard.margin(family.cost(at)),
+  )
+  search.fit_in(family, exponent)
+}
+
+// Returns the family's highest exponent that meets the standard, as `start` does.
+fn steepest_in(family: Family, exponents: Range, standard: Standard, start: Fit) -> Fit {
+  exponent = roots.crossing_above(
+    start.exponent,
+    exponents.high,
+    family.gentle_exponent(),
+    at => standard.margin(family.cost(at)),
+  )
+  search.fit_in(family, exponent)
+}
+
+// How far a log-likelihood may fall below the best, and still be about as good.
+type Standard { best_cost: F64, log_allowed_drop: F64 }
+
+// With huge counts, rounding alone moves a log-likelihood by more than the test allows. That would
+// make equally good pairs seem to differ, so the allowance includes it.
+fn Standard.new(ranking: Ranking, best_cost: F64) -> Standard {
+  relative_error = 64.0 * F64.epsilon() * (1.0 + max(ranking.log_total, best_cost))
+  log_allowed_drop = logs.add(max_log_likelihood_drop.ln(), best_cost + relative_error.ln())
+  Standard { best_cost, log_allowed_drop }
+}
+
+// Returns 1 for the best fit, 0 at the limit, and less beyond it. It goes by the square root of the
+// drop, which is nearly straight on each side of a peak, so that the limit is quick to find.
+fn Standard.margin(self, cost: F64) -> F64 {
+  if cost <= @best_cost { return 1.0 }
+  log_drop = cost + (-(@best_cost - cost).expm1()).ln()
+  1.0 - ((log_drop - @log_allowed_drop) / 2.0).exp()
+}

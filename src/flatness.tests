@@ -1,0 +1,83 @@
+import ./helpers { SmallBounds, SmallCounts, bounded, curve_counts, floats, pairs_within }
+import ./helpers { plain_log_likelihood, ranked }
+
+fn verdict(counts: [F64], bounds: Bounds = bounded()) -> Verdict { judge(ranked(counts), bounds) }
+
+fn is_separated(counts: [F64], bounds: Bounds = bounded()) -> Bool {
+  verdict(counts, bounds) is :separated(_)
+}
+
+fn has_rivals(counts: [F64], bounds: Bounds = bounded()) -> Bool {
+  verdict(counts, bounds) is :inseparable(_, :rivals(_, _))
+}
+
+test "the same curve is separated in a long text, and not in a short one" {
+  expect is_separated(curve_counts(30, 1.1, 2.7, top: each(1e3, 1e9, 1e300)))
+  expect has_rivals(curve_counts(30, 1.1, 2.7, top: 20.0))
+}
+
+test "nearly flat counts aren't separated" {
+  expect has_rivals(List.filled_by(20, at => 1100.0 - 10.0 * F64(at)))
+}
+
+test "equal counts are never separated, however large, and wherever the bounds lie" {
+  counts = List.filled(each(3, 40), each(1.0, 1e6, 1e18, 1e300))
+  bounds = each(bounded(), bounded((0.5, 3.0), (0.0, 10.0)), bounded((1.0, 1.1), (2.0, 2.1)))
+  expect verdict(counts, bounds) is :inseparable(_, :even_counts)
+}
+
+test "each free parameter needs a word beyond the first" {
+  fixed_offset = bounded(offsets: (0.0, 0.0))
+  expect verdict([1e30, 1e29]) is :inseparable(_, :too_few_words)
+  expect verdict([1e30], fixed_offset) is :inseparable(_, :too_few_words)
+  expect is_separated([1e30, 1e29], fixed_offset)
+  expect is_separated([5.0], bounded((1.0, 1.0), (0.0, 0.0)))
+}
+
+test "rounding doesn't pass for evidence when counts are huge" {
+  // These differ in the ninth digit, and what would tell the offsets apart is lost to rounding.
+  expect not is_separated(curve_counts(10, 1e-9, 3.0, top: 1e40))
+}
+
+test "narrow bounds on the offset don't hide a loose exponent" {
+  expect has_rivals([6.0, 4.0, 3.0, 2.0, 1.0], bounded(offsets: each((0.0, 1.0), (0.0, 0.0))))
+}
+
+test "with the offset fixed, many equal counts give the exponent 0" {
+  counts = List.filled(20, 1e6)
+  expect verdict(counts, bounded(offsets: (1.0, 1.0))) is :separated(fit) and fit.exponent == 0.0
+}
+
+test "with the exponent fixed at 0, the offset is unknown" {
+  expect has_rivals(curve_counts(30, 1.1, 2.7, top: 1e9), bounded((0.0, 0.0)))
+}
+
+test "one word with all the counts has rivals, once a curve can be steep enough" {
+  expect has_rivals([1e6, 0.0, 0.0], bounded((0.0, each(100.0, F64.max_value()))))
+}
+
+test "the verdict agrees with the plain formula" (counts: SmallCounts, small: SmallBounds) {
+  values = floats(counts)
+  bounds = small.bounds()
+  match verdict(values, bounds) {
+    :separated(best) => {
+      // No two pairs on a grid are both clearly good and clearly different.
+      limit = plain_log_likelihood(values, best.exponent, best.offset) - 1.8
+      good = pairs_within(bounds).filter(((s, q)) => plain_log_likelihood(values, s, q) >= limit)
+      for (exponent, offset) in good {
+        expect good.all(((s, q)) => s < 2.0 * exponent or s < exponent + 0.25)
+        expect good.all(((_, q)) => 1.0 + q < 4.0 * (1.0 + offset))
+      }
+    }
+    :inseparable(best_cost, :rivals(a, b)) => for rival in [a, b] {
+      drop = -best_cost.exp() - plain_log_likelihood(values, rival.exponent, rival.offset)
+      expect -1e-6 <= drop <= 1.9208
+    }
+    :inseparable(_, :too_few_words) => expect counts.size <= 2
+    :inseparable(_, :even_counts) => {
+      level = plain_log_likelihood(values, 0.0, 0.0)
+      expect pairs_within(bounds)
+        .all(((s, q)) => plain_log_likelihood(values, s, q) <= level + 1.9208)
+    }
+  }
+}
