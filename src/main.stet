@@ -4,8 +4,8 @@ import io
 import system
 import ./bounds { Bounds, Exponent, Offset, Range }
 import ./counts
+import ./flatness
 import ./report
-import ./search
 
 // Fits a Zipf-Mandelbrot curve, 1 / (rank + offset) ^ exponent, to word counts.
 // Each line of input is a word and its count, or just a count.
@@ -48,7 +48,7 @@ fn main() -> u8 {
   }
 
   bounds = options.bounds()
-  output = report.text(ranking.word_count(), search.walk_ridge(ranking, bounds).best, bounds)
+  output = report.text(ranking.word_count(), flatness.judge(ranking, bounds), bounds)
   io.with_stdout(print => print(output)) catch e {
     return complain(3, "the output is incomplete: {e}")
   }

@@ -57,6 +57,42 @@ test "equal bounds fix a parameter" with scenarios {
   })
 }
 
+const no_answer = "The exponent and the offset can't be separated, so no pair is the answer."
+
+test "nearly flat counts get two rival pairs, and no estimate" with scenarios {
+  with_tool(() => {
+    expect run_command("", input: "110\n105\n100\n95\n90\n85\n") == printed([
+      "words: 6",
+      "best log-likelihood: -1045.9345",
+      "",
+      no_answer,
+      "Quite different pairs fit about equally well, such as:",
+      "  exponent 0.136458, offset 0 (on its lower bound), log-likelihood -1046.1159",
+      "  exponent 10 (on its upper bound), offset 1000 (on its upper bound), "
+        + "log-likelihood -1047.3921",
+    ])
+  })
+}
+
+test "equal counts, or too few words, get no pair at all" with scenarios {
+  with_tool(() => {
+    expect run_command("", input: "50\n50\n50\n50\n") == printed([
+      "words: 4",
+      "best log-likelihood: -277.2589",  // 200 * ln(1/4)
+      "",
+      no_answer,
+      "The counts are so even that exponent 0 fits about as well as any curve, at any offset.",
+    ])
+    expect run_command("", input: "the 7\n") == printed([
+      "words: 1",
+      "best log-likelihood: 0.0000",
+      "",
+      no_answer,
+      "There are too few words. A fit needs one more than it has free parameters.",
+    ])
+  })
+}
+
 test "bad counts exit with 1, and a missing file with 2" with scenarios {
   with_tool(() => {
     expect run_command("", input: "a 2\na 1") == refused(1, "line 2: this word was listed already")

@@ -1,9 +1,44 @@
 // Words the result.
 import ./bounds { Bounds, Landing, Range }
+import ./flatness { Reason, Verdict }
 import ./search { Fit }
 
-pub fn text(word_count: Size, fit: Fit, bounds: Bounds) -> Text {
-  "words: {word_count}\n" + estimate(fit, bounds)
+pub fn text(word_count: Size, verdict: Verdict, bounds: Bounds) -> Text {
+  body = match verdict {
+    :separated(fit) => estimate(fit, bounds)
+    :inseparable(best_cost, reason) => no_estimate(best_cost, reason, bounds)
+  }
+
+  "words: {word_count}\n{body}"
+}
+
+fn no_estimate(best_cost: F64, reason: Reason, bounds: Bounds) -> Text {
+  """
+    best log-likelihood: {log_likelihood(best_cost)}
+
+    The exponent and the offset can't be separated, so no pair is the answer.
+    {explanation(reason, bounds)}
+
+    """
+}
+
+fn explanation(reason: Reason, bounds: Bounds) -> Text {
+  match reason {
+    :too_few_words => "There are too few words. A fit needs one more than it has free parameters."
+    :even_counts =>
+      "The counts are so even that exponent 0 fits about as well as any curve, at any offset."
+    :rivals(a, b) => """
+      Quite different pairs fit about equally well, such as:
+        {rival(a, bounds)}
+        {rival(b, bounds)}
+      """
+  }
+}
+
+fn rival(fit: Fit, bounds: Bounds) -> Text {
+  exponent = parameter(fit.exponent, bounds.exponent)
+  offset = parameter(fit.offset, bounds.offset)
+  "exponent {exponent}, offset {offset}, log-likelihood {log_likelihood(fit.cost)}"
 }
 
 fn estimate(fit: Fit, bounds: Bounds) -> Text {

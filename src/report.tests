@@ -1,3 +1,5 @@
+import ./counts
+import ./helpers { bounded }
 import ./logs
 
 const range = Range { low: -0.12345678, high: 2.0 }
@@ -18,3 +20,14 @@ expect log_likelihood(logs.of_zero) == "0.0000"
 expect log_likelihood(2.5e12.ln()) == "-2.500000000e12"
 expect log_likelihood(9.99999999999e12.ln()) == "-1.000000000e13"
 expect log_likelihood(2.5.ln() + 4000.0 * 10.0.ln()) == "-2.500000000e4000"
+
+test "extreme counts and bounds give a report of finite numbers" {
+  huge = "1{"0".repeat(400)}"
+  input = each("9\n5\n1", "7\n0\n0", "{huge}\n1\n1", "{huge}\n{huge}\n0")
+  exponents = each((0.0, F64.max_value()), (1e300, F64.max_value()), (0.0, 1e-300))
+  offsets = each(((-1.0).nextafter(0.0), 1.0), (1e306, F64.max_value()))
+  ranking = counts.parse(input, :word_first)
+  bounds = bounded(exponents, offsets)
+  output = text(ranking.word_count(), flatness.judge(ranking, bounds), bounds)
+  expect not output.contains("NaN") and not output.contains("Infinity")
+}
