@@ -16,6 +16,9 @@ pub type Reason = too_few_words | even_counts | rivals(Fit, Fit)
 // Half the 95th percentile of chi-squared with one degree of freedom.
 const max_log_likelihood_drop = 1.920729410347062
 
+// A rival only has to be near the limit of the test. Finer steps would mostly chase rounding.
+const tolerance = 1e-6
+
 pub fn judge(ranking: Ranking, bounds: Bounds) -> Verdict {
   ridge = search.walk_ridge(ranking, bounds)
   best = ridge.best
@@ -74,6 +77,7 @@ fn ridge_end(ranking: Ranking, exponents: Range, standard: Standard, points: [Fi
   offset = roots.crossing(
     Sample { at: points[found].offset, value: standard.margin(points[found].cost) },
     Sample { at: points[found - 1].offset, value: standard.margin(points[found - 1].cost) },
+    tolerance,
     at => standard.margin(search.best_in(Family(ranking, at), exponents).cost),
   )
   search.best_in(Family(ranking, offset), exponents)
@@ -87,6 +91,7 @@ fn gentlest_in(family: Family, exponents: Range, standard: Standard, start: Fit)
   exponent = roots.crossing(
     Sample { at: start.exponent, value: standard.margin(start.cost) },
     Sample { at: lowest.exponent, value: standard.margin(lowest.cost) },
+    tolerance,
     at => standard.margin(family.cost(at)),
   )
   search.fit_in(family, exponent)
@@ -98,6 +103,7 @@ fn steepest_in(family: Family, exponents: Range, standard: Standard, start: Fit)
     start.exponent,
     exponents.high,
     family.gentle_exponent(),
+    tolerance,
     at => standard.margin(family.cost(at)),
   )
   search.fit_in(family, exponent)

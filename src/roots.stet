@@ -3,8 +3,8 @@
 // A point, and the function's value there.
 pub data Sample { at: F64, value: F64 }
 
-// The search ends when the bracket has shrunk by this factor, or has no float inside it.
-const tolerance = 1e-14
+// A search ends when its bracket has shrunk by its tolerance. This one is near a float's limit.
+const fine = 1e-14
 
 // Interpolation usually ends in about ten steps. If it stalls, halving is sure to end in the rest.
 const interpolation_steps = 24
@@ -12,7 +12,7 @@ const max_steps = interpolation_steps + 48
 
 // Narrows a bracket by the Illinois method. `f` is zero or more at `inside` and negative at
 // `outside`, which may be in either order. Returns the last point that was still inside.
-pub fn crossing(inside: Sample, outside: Sample, f: fn(F64) -> F64) -> F64 {
+pub fn crossing(inside: Sample, outside: Sample, tolerance: F64 = fine, f: fn(F64) -> F64) -> F64 {
   min_width = (outside.at - inside.at).abs() * tolerance
   var near = inside, far = outside, was_inside: Bool? = none
   for step in 0..max_steps {
@@ -41,12 +41,18 @@ pub fn crossing(inside: Sample, outside: Sample, f: fn(F64) -> F64) -> F64 {
 // Returns where a falling function reaches zero, or the nearer limit if it doesn't between them.
 // `high` may be many powers of ten too high, so this brackets the answer from below, trying nothing
 // between `low` and the positive `first_guess`.
-pub fn crossing_above(low: F64, high: F64, first_guess: F64, f: fn(F64) -> F64) -> F64 {
+pub fn crossing_above(
+  low: F64,
+  high: F64,
+  first_guess: F64,
+  tolerance: F64 = fine,
+  f: fn(F64) -> F64,
+) -> F64 {
   var inside = Sample { at: low, value: f(low) }
   while inside.value > 0.0 and inside.at < high {
     at = min(max(inside.at * 4.0, first_guess), high)
     next = Sample { at, value: f(at) }
-    if next.value < 0.0 { return crossing(inside, next, f) }
+    if next.value < 0.0 { return crossing(inside, next, tolerance, f) }
     inside = next
   }
 
