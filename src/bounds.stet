@@ -17,6 +17,10 @@ pub fn Range.is_fixed(self) -> Bool { @low == @high }
 pub fn Range.landing(self, value: F64) -> Landing {
   require @has(value)
 
+  claim (result == :inside) == (@low < value < @high)
+  claim (result == :on_lower) == (value == @low and value < @high)
+  claim (result == :on_upper) == (value == @high and value > @low)
+
   if @is_fixed() { return :fixed }
   if value == @low { return :on_lower }
   if value == @high { return :on_upper }
@@ -28,6 +32,8 @@ const search_error = 1e-9
 
 // Moves a value onto the nearer bound if only rounding keeps it off, so that it gets flagged.
 pub fn Range.snap(self, value: F64) -> F64 {
+  claim if @has(value) { @has(result) }
+
   nearer = if value - @low <= @high - value { @low } else { @high }
   if (value - nearer).abs() <= search_error * (1.0 + nearer) { nearer } else { value }
 }

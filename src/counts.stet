@@ -17,6 +17,11 @@ pub type Layout = word_first | count_first
 pub type Ranking { pub readonly log_counts: List<F64>, pub readonly log_total: F64 }
 
 pub fn Ranking.new(take log_counts: List<F64>) -> Ranking {
+  claim is_permutation(result.log_counts, old log_counts)
+  claim if every log_count in old log_counts { not log_count.is_nan() } {
+    every at in 1..result.log_counts.size { result.log_counts[at - 1] >= result.log_counts[at] }
+  }
+
   log_counts.sort_with((a, b) => a > b)
   log_total = logs.sum(log_counts.size, at => log_counts[at])
   Ranking { log_counts, log_total }

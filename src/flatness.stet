@@ -20,6 +20,11 @@ const max_log_likelihood_drop = 1.920729410347062
 const tolerance = 1e-6
 
 pub fn judge(ranking: Ranking, bounds: Bounds) -> Verdict {
+  claim if result is :separated(fit) { search.is_within(fit, bounds) }
+  claim if result is :inseparable(_, :rivals(a, b)) {
+    search.is_within(a, bounds) and search.is_within(b, bounds)
+  }
+
   ridge = search.walk_ridge(ranking, bounds)
   best = ridge.best
 
@@ -51,13 +56,20 @@ fn is_even(ranking: Ranking) -> Bool {
 // Looks along the ridge first. If the offset's bounds cut that short, the exponent may still be
 // loose, so it then looks across the ridge, at its ends and at its peak.
 fn find_rivals(ranking: Ranking, bounds: Bounds, ridge: Ridge) -> (Fit, Fit)? {
+  proved require search.is_within(ridge.best, bounds)
+  proved require every point in ridge.points { search.is_within(point, bounds) }
+
+  claim if result is some((a, b)) { search.is_within(a, bounds) and search.is_within(b, bounds) }
+
   standard = Standard(ranking, ridge.best.cost)
-  first = ridge_end(ranking, bounds.exponent, standard, ridge.points)
-  last = ridge_end(ranking, bounds.exponent, standard, ridge.points.reversed())
+  first = ridge_end(ranking, bounds, standard, ridge.points)
+  last = ridge_end(ranking, bounds, standard, ridge.points.reversed())
   if is_quite_different(first, last) { return (first, last) }
 
   var gentlest = ridge.best, steepest = ridge.best
   for fit in [first, ridge.best, last] {
+    invariant search.is_within(gentlest, bounds) and search.is_within(steepest, bounds)
+
     family = Family(ranking, fit.offset)
     gentle = gentlest_in(family, bounds.exponent, standard, fit)
     steep = steepest_in(family, bounds.exponent, standard, fit)
@@ -69,7 +81,11 @@ fn find_rivals(ranking: Ranking, bounds: Bounds, ridge: Ridge) -> (Fit, Fit)? {
 }
 
 // Follows the ridge through `points`, and returns the first pair that meets the standard.
-fn ridge_end(ranking: Ranking, exponents: Range, standard: Standard, points: [Fit]) -> Fit {
+fn ridge_end(ranking: Ranking, bounds: Bounds, standard: Standard, points: [Fit]) -> Fit {
+  proved require every point in points { search.is_within(point, bounds) }
+
+  claim search.is_within(result, bounds)
+
   found = points.find_where(point => standard.margin(point.cost) >= 0.0)
     else panic("the best point meets its own standard")
   if found == 0 { return points[0] }
@@ -78,13 +94,17 @@ fn ridge_end(ranking: Ranking, exponents: Range, standard: Standard, points: [Fi
     Sample { at: points[found].offset, value: standard.margin(points[found].cost) },
     Sample { at: points[found - 1].offset, value: standard.margin(points[found - 1].cost) },
     tolerance,
-    at => standard.margin(search.best_in(Family(ranking, at), exponents).cost),
+    at => standard.margin(search.best_in(Family(ranking, at), bounds.exponent).cost),
   )
-  search.best_in(Family(ranking, offset), exponents)
+  search.best_in(Family(ranking, offset), bounds.exponent)
 }
 
 // Returns the family's lowest exponent that meets the standard, as `start` does.
 fn gentlest_in(family: Family, exponents: Range, standard: Standard, start: Fit) -> Fit {
+  require exponents.has(start.exponent)
+
+  claim exponents.has(result.exponent) and identical(result.offset, family.offset)
+
   lowest = search.fit_in(family, exponents.low)
   if standard.margin(lowest.cost) >= 0.0 { return lowest }
 
@@ -99,6 +119,10 @@ fn gentlest_in(family: Family, exponents: Range, standard: Standard, start: Fit)
 
 // Returns the family's highest exponent that meets the standard, as `start` does.
 fn steepest_in(family: Family, exponents: Range, standard: Standard, start: Fit) -> Fit {
+  require exponents.has(start.exponent)
+
+  claim exponents.has(result.exponent) and identical(result.offset, family.offset)
+
   exponent = roots.crossing_above(
     start.exponent,
     exponents.high,

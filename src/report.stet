@@ -69,6 +69,12 @@ fn parameter(value: F64, range: Range) -> Text {
 
 // Rounds to six places, unless that would show a bound inexactly, or move a value onto or past one.
 fn rounded(value: F64, range: Range) -> F64 {
+  require range.has(value)
+
+  claim range.low <= result <= range.high
+  claim (result == range.low) == (value == range.low)
+  claim (result == range.high) == (value == range.high)
+
   short = value.round_to(6) + 0.0  // Adding 0 turns -0 into 0.
   if range.low < value < range.high and range.low < short < range.high { short } else { value }
 }

@@ -13,9 +13,14 @@ const max_steps = interpolation_steps + 48
 // Narrows a bracket by the Illinois method. `f` is zero or more at `inside` and negative at
 // `outside`, which may be in either order. Returns the last point that was still inside.
 pub fn crossing(inside: Sample, outside: Sample, tolerance: F64 = fine, f: fn(F64) -> F64) -> F64 {
+  claim identical(result, inside.at) or is_between(result, inside.at, outside.at)
+
   min_width = (outside.at - inside.at).abs() * tolerance
   var near = inside, far = outside, was_inside: Bool? = none
   for step in 0..max_steps {
+    invariant identical(near.at, inside.at) or is_between(near.at, inside.at, outside.at)
+    invariant identical(far.at, outside.at) or is_between(far.at, inside.at, outside.at)
+
     if near.value == 0.0 or (far.at - near.at).abs() <= min_width { break }
 
     at = next_point(near, far, may_interpolate: step < interpolation_steps) else break
@@ -48,9 +53,17 @@ pub fn crossing_above(
   tolerance: F64 = fine,
   f: fn(F64) -> F64,
 ) -> F64 {
+  require 0.0 <= low <= high
+
+  claim low <= result <= high
+
   var inside = Sample { at: low, value: f(low) }
   while inside.value > 0.0 and inside.at < high {
-    at = min(max(inside.at * 4.0, first_guess), high)
+    invariant low <= inside.at <= high
+
+    at = min(first_guess.max_ignoring_nan(inside.at * 4.0), high)
+    prove inside.at <= inside.at * 4.0
+    prove low <= at <= high
     next = Sample { at, value: f(at) }
     if next.value < 0.0 { return crossing(inside, next, tolerance, f) }
     inside = next
@@ -61,6 +74,8 @@ pub fn crossing_above(
 
 // Returns a point strictly between the two, or none if they are neighboring floats.
 fn next_point(near: Sample, far: Sample, may_interpolate: Bool) -> F64? {
+  claim if result is some(at) { is_between(at, near.at, far.at) }
+
   width = far.at - near.at
   on_line = near.at + width * (near.value / (near.value - far.value))
   if may_interpolate and is_between(on_line, near.at, far.at) { return on_line }

@@ -17,9 +17,20 @@ pub data Ridge { points: List<Fit>, best: Fit }
 // From one step of the walk to the next, 1 + offset grows by at most this factor.
 const offset_step = 1.5
 
+pub spec fn is_within(fit: Fit, bounds: Bounds) -> Bool {
+  bounds.exponent.low <= fit.exponent <= bounds.exponent.high
+    and bounds.offset.low <= fit.offset <= bounds.offset.high
+}
+
 pub fn walk_ridge(ranking: Ranking, bounds: Bounds) -> Ridge {
+  claim is_within(result.best, bounds)
+  claim every point in result.points { is_within(point, bounds) }
+
   var points = List<Fit>(), rising: Sample? = none
   for offset in offset_grid(bounds.offset) {
+    invariant every point in points { is_within(point, bounds) }
+    invariant if rising is some(sample) { bounds.offset.has(sample.at) }
+
     (fit, slope) = ridge_point(ranking, bounds.exponent, offset)
     here = Sample { at: offset, value: slope }
     if slope < 0.0 and rising is some(before) { points.push(peak(ranking, bounds, before, here)) }
@@ -33,6 +44,8 @@ pub fn walk_ridge(ranking: Ranking, bounds: Bounds) -> Ridge {
 
 // Returns the best fit that has this family's offset.
 pub fn best_in(family: Family, exponents: Range) -> Fit {
+  claim exponents.has(result.exponent) and identical(result.offset, family.offset)
+
   exponent = roots.crossing_above(
     exponents.low,
     exponents.high,
@@ -60,6 +73,8 @@ fn peak(ranking: Ranking, bounds: Bounds, rising: Sample, falling: Sample) -> Fi
 
 // Returns both bounds, and offsets between them that are evenly spaced in ln(1 + offset).
 fn offset_grid(offsets: Range) -> List<F64> {
+  claim every offset in result { offsets.has(offset) }
+
   start = offsets.low.log1p()
   span = offsets.high.log1p() - start
   steps = (span / offset_step.ln()).ceil().to_int() else panic("the bounds are finite")
