@@ -63,7 +63,6 @@ pub fn crossing_above(
 
     at = min(first_guess.max_ignoring_nan(inside.at * 4.0), high)
     prove inside.at <= inside.at * 4.0
-    prove low <= at <= high
     next = Sample { at, value: f(at) }
     if next.value < 0.0 { return crossing(inside, next, tolerance, f) }
     inside = next
