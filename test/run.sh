@@ -8,9 +8,9 @@ expect_line() {
 
 # The rarest word comes first, so the program has to do the ranking.
 awk 'BEGIN {
-  for (rank = 200000; rank >= 1; rank--) printf "w%d %.0f\n", rank, 1e18 / (rank + 2.7) ^ 1.1
+  for (rank = 1000000; rank >= 1; rank--) printf "w%d %.0f\n", rank, 1e18 / (rank + 2.7) ^ 1.1
 }' > counts
 "$PROGRAM" counts > out
-expect_line 'words: 200000'
+expect_line 'words: 1000000'
 expect_line 'exponent: 1.1'
 expect_line 'offset: 2.7'
