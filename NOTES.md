@@ -12,3 +12,11 @@
 4. When quite different pairs fit about equally well, I'm told so, and I'm not given one as the answer.
 5. An estimate is never outside my bounds.
 6. An estimate that's on a bound is flagged, and no other is.
+
+## Other rules
+- Words are compared byte for byte, so `The` and `the` are two words.
+- Blank lines, CR LF and a byte-order mark are accepted. There are no comments or header lines.
+- Either every line has a word or none has, and at least one count is above 0.
+- A parameter whose bounds are equal is marked as fixed, and not as on a bound.
+- An estimate within 1e-9 × (1 + bound) of a bound is moved onto it, and flagged.
+- Parameters are rounded to six places, unless they're on a bound or rounding would put them on or past one. A log-likelihood has four places, or ten significant digits from a billion up.

@@ -1,8 +1,8 @@
 // Finds the most likely pair within the bounds.
 //
 // At each offset there's one best exponent, since the log-likelihood is concave in it. Those pairs
-// form a *ridge*, which may have several peaks. So the search walks the whole ridge in small steps,
-// and climbs every peak that it passes.
+// form a *ridge*, which isn't known to have just one peak. So the search walks the whole ridge in
+// small steps, and climbs every peak that it passes.
 import ./bounds { Bounds, Range }
 import ./counts { Ranking }
 import ./likelihood { Family }
