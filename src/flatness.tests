@@ -1,3 +1,4 @@
+import random
 import ./helpers { SmallBounds, SmallCounts, bounded, curve_counts, floats, pairs_within }
 import ./helpers { plain_log_likelihood, ranked }
 
@@ -18,6 +19,12 @@ test "the same curve is separated in a long text, and not in a short one" {
 
 test "nearly flat counts aren't separated" {
   expect has_rivals(List.filled_by(20, at => 1100.0 - 10.0 * F64(at)))
+}
+
+test "a sample of equally likely words isn't separated" {
+  var rng = random.new(each(1, 2, 3)), counts = List.filled(1000, 0.0)
+  for _ in 0..100_000 { counts[rng.below(1000)] += 1.0 }
+  expect not is_separated(counts)
 }
 
 test "equal counts are never separated, however large, and wherever the bounds lie" {
