@@ -1,20 +1,20 @@
 # Notes
 
 ## Open questions about the spec
-- **Is flatness judged inside the bounds or outside them?** The program looks for rival pairs inside the bounds only. So that narrow bounds can't hide the plainest cases, it also gives no estimate for counts that are all but equal, or for too few words.
-- **May an exponent be negative?** A negative bound is refused. Such a curve rises with rank, so it never fits ranked counts better than an exponent of 0 does.
-- **Is a word that's listed twice one word or two?** It's refused, since either guess would change the fit without a sign.
+None.
 
 ## Rules that must always hold
 1. Every word I list is ranked, from most to least common, whatever order I give them in.
 2. No pair within my bounds makes my counts more likely than the pair I'm given, and the log-likelihood is that pair's.
 3. Huge counts and steep exponents never give me an overflow, an underflow or a NaN.
 4. When quite different pairs fit about equally well, I'm told so, and I'm not given one as the answer.
-5. An estimate is never outside my bounds.
-6. An estimate that's on a bound is flagged, and no other is.
+5. With neither parameter fixed, counts that can't be separated with the upper bounds lifted never get an estimate, whatever upper bounds I give.
+6. No pair that I'm shown is outside my own bounds.
+7. An estimate that's on a bound is flagged, and no other is.
 
 ## Other rules
 - Words are compared byte for byte, so `The` and `the` are two words.
+- A word that's listed twice is refused.
 - Blank lines, CR LF and a byte-order mark are accepted. There are no comments or header lines.
 - Either every line has a word or none has, and at least one count is above 0.
 - A parameter whose bounds are equal is marked as fixed, and not as on a bound.

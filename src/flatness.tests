@@ -1,6 +1,7 @@
 import random
 import ./helpers { SmallBounds, SmallCounts, bounded, curve_counts, floats, pairs_within }
-import ./helpers { plain_log_likelihood, ranked }
+import ./helpers { plain_best_exponent, plain_log_likelihood, ranked, scaled_log_likelihood }
+import ./helpers { up_to_a_billion }
 
 fn verdict(counts: [F64], bounds: Bounds = bounded()) -> Verdict { judge(ranked(counts), bounds) }
 
@@ -86,5 +87,38 @@ test "the verdict agrees with the plain formula" (counts: SmallCounts, small: Sm
       expect pairs_within(bounds)
         .all(((s, q)) => plain_log_likelihood(values, s, q) <= level + 1.9208)
     }
+  }
+}
+
+test "no upper bounds get an estimate that wide ones wouldn't" (
+  counts: SmallCounts,
+  small: SmallBounds,
+) {
+  values = floats(counts)
+  bounds = small.bounds()
+  if bounds.exponent.is_fixed() or bounds.offset.is_fixed() { return }
+  if is_separated(values, bounds) { expect is_separated(values, up_to_a_billion(bounds)) }
+}
+
+test "an estimate's counts have no good pairs far apart" (counts: SmallCounts, small: SmallBounds) {
+  values = floats(counts)
+  bounds = small.bounds()
+  if bounds.exponent.is_fixed() or bounds.offset.is_fixed() { return }
+  if not is_separated(values, bounds) { return }
+
+  // This follows the ridge up to an offset of a billion, without the program's help.
+  wide = up_to_a_billion(bounds)
+  growth = ((1.0 + wide.offset.high) / (1.0 + wide.offset.low)).pow(1.0 / 80.0)
+  ridge = List.filled_by(81, step => {
+    offset = (1.0 + wide.offset.low) * growth.powi(step) - 1.0
+    exponent = plain_best_exponent(values, wide.exponent, offset)
+    (exponent, offset, scaled_log_likelihood(values, exponent, offset))
+  })
+
+  best = ridge.max_by(point => point.2) else panic("the ridge has points")
+  good = ridge.filter(point => point.2 >= best.2 - 1.8)
+  for (exponent, offset, _) in good {
+    expect good.all(((s, _, _)) => s < 2.0 * exponent or s < exponent + 0.25)
+    expect good.all(((_, q, _)) => 1.0 + q < 4.0 * (1.0 + offset))
   }
 }

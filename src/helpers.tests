@@ -25,6 +25,14 @@ pub fn SmallBounds.bounds(self) -> Bounds {
   bounded((exponent, exponent + F64(@exponent_width) / 8.0), (offset, offset + F64(@offset_width)))
 }
 
+// The same lower bounds, with each upper bound raised to at least a billion.
+pub fn up_to_a_billion(bounds: Bounds) -> Bounds {
+  bounded(
+    (bounds.exponent.low, max(bounds.exponent.high, 1e9)),
+    (bounds.offset.low, max(bounds.offset.high, 1e9)),
+  )
+}
+
 // Returns (exponent, offset) pairs that cover the bounds, with more of them at low values.
 pub fn pairs_within(bounds: Bounds) -> List<(F64, F64)> {
   spread(bounds.exponent).flat_map(exponent => spread(bounds.offset).map(at => (exponent, at)))
@@ -49,4 +57,29 @@ pub fn plain_log_likelihood(counts: [F64], exponent: F64, offset: F64) -> F64 {
   }
 
   log_likelihood
+}
+
+// The same with each weight divided by the first, which suits parameters of up to a billion.
+pub fn scaled_log_likelihood(counts: [F64], exponent: F64, offset: F64) -> F64 {
+  log_weights = List.filled_by(counts.size, at => -exponent * (F64(at) / (1.0 + offset)).log1p())
+  var total_weight = 0.0, log_likelihood = 0.0
+  for log_weight in log_weights { total_weight += log_weight.exp() }
+  for at, count in counts.sorted_by(count => -count) {
+    log_likelihood += count * (log_weights[at] - total_weight.ln())
+  }
+
+  log_likelihood
+}
+
+// Returns the most likely exponent at one offset, by ternary search in ln(1 + exponent).
+pub fn plain_best_exponent(counts: [F64], exponents: Range, offset: F64) -> F64 {
+  var low = exponents.low.log1p(), high = exponents.high.log1p()
+  for _ in 0..40 {
+    third = (high - low) / 3.0
+    gentler = scaled_log_likelihood(counts, (low + third).expm1(), offset)
+    steeper = scaled_log_likelihood(counts, (high - third).expm1(), offset)
+    if gentler < steeper { low += third } else { high -= third }
+  }
+
+  low.expm1()
 }
