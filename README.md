@@ -39,8 +39,13 @@ It exits with 0 for either kind of report, 1 for bad counts, 2 for bad options o
 
 **Flatness.** A pair fits *about equally well* if its log-likelihood is within 1.92 of the best, which is the usual 95% likelihood-ratio limit. That is widened by the rounding error, which only matters for huge counts. There's no estimate if any of these holds:
 - Two such pairs within the bounds are *quite different*: one's exponent is at least twice the other's and 0.25 higher, or its 1 + offset is at least four times the other's. The pairs that it tries are those with the lowest and highest such offsets, and then the lowest and highest such exponents at those offsets and at the best one.
+- Both parameters are free, and the same test finds quite different pairs with the upper bounds *lifted*: each is raised to 1,000,000,000 if it's lower, and the lower bounds are kept. It measures from the best pair within those bounds. The report then shows no pair, and gives the best log-likelihood within your own bounds.
 - Both parameters are free, and equal probabilities fit about as well as any probabilities could.
 - There are no more words than free parameters.
+
+So lowering an upper bound can't get you an estimate. The limit of that rule is that nothing is tried above 1,000,000,000, unless your own bound is higher, or below a lower bound. Pairs out there may still fit about as well.
+
+**To estimate one parameter from counts that can't separate the two, fix the other,** as with `--min-offset 2.7 --max-offset 2.7`. No bound is lifted then, and the estimate holds only for the value that you chose.
 
 The test treats the words of the text as independent draws, and their ranks as known. It doesn't say whether the curve suits the counts.
 

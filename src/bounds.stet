@@ -14,6 +14,15 @@ pub fn Range.has(self, value: F64) -> Bool { @low <= value <= @high }
 
 pub fn Range.is_fixed(self) -> Bool { @low == @high }
 
+const lifted_bound = 1e9
+
+// Raises the upper bound to a billion if it's lower.
+fn Range.lifted(self) -> Range { Range { low: @low, high: max(@high, lifted_bound) } }
+
+pub fn Bounds.lifted(self) -> Bounds {
+  Bounds { exponent: @exponent.lifted(), offset: @offset.lifted() }
+}
+
 pub fn Range.landing(self, value: F64) -> Landing {
   require @has(value)
 

@@ -9,3 +9,6 @@ expect range.snap(1e-13) == 0.0
 expect range.snap(10.0 - 1e-12) == 10.0
 expect range.snap(1e-6) == 1e-6
 expect Range { low: 0.0, high: 1e-12 }.snap(9e-13) == 1e-12
+
+expect Range { low: 0.5, high: 3.0 }.lifted() == Range { low: 0.5, high: 1e9 }
+expect Range { low: 2e9, high: 3e9 }.lifted() == Range { low: 2e9, high: 3e9 }

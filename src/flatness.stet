@@ -9,9 +9,10 @@ import ./logs
 import ./roots { Sample }
 import ./search { Fit, Ridge }
 
-// Only `separated` holds the best pair, so a report has no way to show it otherwise.
+// Only `separated` holds the best pair, so a report has no way to show it otherwise. Nor can it
+// show the rivals that were found with the upper bounds lifted, which may be outside the user's.
 pub type Verdict = separated(Fit) | inseparable(best_cost: F64, reason: Reason)
-pub type Reason = too_few_words | even_counts | rivals(Fit, Fit)
+pub type Reason = too_few_words | even_counts | rivals(Fit, Fit) | rivals_when_lifted
 
 // Half the 95th percentile of chi-squared with one degree of freedom.
 const max_log_likelihood_drop = 1.920729410347062
@@ -33,10 +34,21 @@ pub fn judge(ranking: Ranking, bounds: Bounds) -> Verdict {
   if ranking.word_count() <= free { return :inseparable(best.cost, :too_few_words) }
   if free == 2 and is_even(ranking) { return :inseparable(best.cost, :even_counts) }
 
-  match find_rivals(ranking, bounds, ridge) {
-    some((a, b)) => :inseparable(best.cost, :rivals(a, b))
-    none => :separated(best)
+  if find_rivals(ranking, bounds, ridge) is some((a, b)) {
+    return :inseparable(best.cost, :rivals(a, b))
   }
+
+  // An upper bound can also cut the rivals off, even if the best pair isn't on it.
+  lifted = bounds.lifted()
+  if free == 2 and lifted != bounds and has_rivals_within(ranking, lifted) {
+    return :inseparable(best.cost, :rivals_when_lifted)
+  }
+
+  :separated(best)
+}
+
+fn has_rivals_within(ranking: Ranking, bounds: Bounds) -> Bool {
+  find_rivals(ranking, bounds, search.walk_ridge(ranking, bounds)) is not none
 }
 
 // An exponent has to double, and by enough to matter near 0. An offset is measured as 1 + offset.

@@ -51,6 +51,11 @@ test "narrow bounds on the offset don't hide a loose exponent" {
   expect has_rivals([6.0, 4.0, 3.0, 2.0, 1.0], bounded(offsets: each((0.0, 1.0), (0.0, 0.0))))
 }
 
+test "low upper bounds don't hide that one word has all the counts" {
+  expect verdict([each(9.0, 1e6), 0.0, 0.0], bounded((0.0, 0.375), (-0.875, 0.125)))
+    is :inseparable(_, :rivals_when_lifted)
+}
+
 test "with the offset fixed, many equal counts give the exponent 0" {
   counts = List.filled(20, 1e6)
   expect verdict(counts, bounded(offsets: (1.0, 1.0))) is :separated(fit) and fit.exponent == 0.0
@@ -80,6 +85,21 @@ test "the verdict agrees with the plain formula" (counts: SmallCounts, small: Sm
     :inseparable(best_cost, :rivals(a, b)) => for rival in [a, b] {
       drop = -best_cost.exp() - plain_log_likelihood(values, rival.exponent, rival.offset)
       expect -1e-6 <= drop <= 1.9208
+    }
+    :inseparable(best_cost, :rivals_when_lifted) => {
+      expect not bounds.exponent.is_fixed() and not bounds.offset.is_fixed()
+      best = search.walk_ridge(ranked(values), bounds).best
+      expect (-best_cost.exp()).is_near(
+        plain_log_likelihood(values, best.exponent, best.offset),
+        1e-6,
+      )
+
+      :inseparable(wide_cost, :rivals(a, b)) =
+        verdict(values, up_to_a_billion(bounds)) else panic("wide bounds should show the rivals")
+      for rival in [a, b] {
+        drop = -wide_cost.exp() - scaled_log_likelihood(values, rival.exponent, rival.offset)
+        expect -1e-6 <= drop <= 1.9208
+      }
     }
     :inseparable(_, :too_few_words) => expect counts.size <= 2
     :inseparable(_, :even_counts) => {

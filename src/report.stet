@@ -32,6 +32,8 @@ fn explanation(reason: Reason, bounds: Bounds) -> Text {
         {rival(a, bounds)}
         {rival(b, bounds)}
       """
+    :rivals_when_lifted =>
+      "Quite different pairs fit about equally well once the upper bounds are lifted."
   }
 }
 
