@@ -1,5 +1,6 @@
 // Reads word counts and ranks them. A count is held as its logarithm, so it can be of any size.
 import ./logs
+import ./tail { Tail }
 
 pub table LineProblem | message: Str {
   bad_count           | "the count has to be a whole number, written with digits alone"
@@ -14,7 +15,11 @@ pub type InputError = bad_line(number: Int, problem: LineProblem) | nothing_coun
 pub type Layout = word_first | count_first
 
 // Word counts, from the most common word to the least.
-pub type Ranking { pub readonly log_counts: List<F64>, pub readonly log_total: F64 }
+pub type Ranking {
+  pub readonly log_counts: List<F64>,
+  pub readonly log_total: F64,
+  pub readonly tail: Tail,
+}
 
 pub fn Ranking.new(take log_counts: List<F64>) -> Ranking {
   claim is_permutation(result.log_counts, old log_counts)
@@ -24,7 +29,7 @@ pub fn Ranking.new(take log_counts: List<F64>) -> Ranking {
 
   log_counts.sort_with((a, b) => a > b)
   log_total = logs.sum(log_counts.size, at => log_counts[at])
-  Ranking { log_counts, log_total }
+  Ranking { tail: Tail(log_counts), log_counts, log_total }
 }
 
 pub fn Ranking.word_count(self) -> Size { @log_counts.size }

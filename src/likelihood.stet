@@ -3,7 +3,7 @@
 // Rank r has the weight (r + offset) ^ -exponent. Dividing by the largest weight, which is the
 // first rank's, leaves exp(-exponent * distance), where a rank's *distance* is
 // ln((r + offset) / (1 + offset)). The first rank's weight is then exactly 1, so the sums here are
-// over the *tail*, which is every later rank. Index `at` in the tail is rank `at + 2`.
+// over the *tail*, which is every later rank.
 //
 // A log-likelihood is never positive, and may itself be too large for a float. So it's passed
 // around as a *cost*, which is ln(-log-likelihood). The lower the cost, the better the fit.
@@ -20,7 +20,7 @@ pub type Family {
 }
 
 pub fn Family.new(ranking: Ranking, offset: F64) -> Family {
-  distances = List.filled_by(ranking.word_count() - 1, at => (F64(at + 1) / (1.0 + offset)).log1p())
+  distances = ranking.tail.ranks.map(rank => ((rank - 1.0) / (1.0 + offset)).log1p())
   log_distances = distances.map(distance => distance.ln())
   log_observed_distance = log_observed_mean(ranking, log_distances)
   Family { ranking, offset, distances, log_distances, log_observed_distance }
@@ -40,7 +40,7 @@ pub fn Family.exponent_slope(self, exponent: F64) -> F64 {
 
 // The same for the offset. Raising it shortens a distance in proportion to (r - 1) / (r + offset).
 pub fn Family.offset_slope(self, exponent: F64) -> F64 {
-  log_rates = List.filled_by(@distances.size, at => (F64(at + 1) / (F64(at + 2) + @offset)).ln())
+  log_rates = @ranking.tail.ranks.map(rank => ((rank - 1.0) / (rank + @offset)).ln())
   logs.ratio(log_observed_mean(@ranking, log_rates), @log_expected_mean(exponent, log_rates))
 }
 
@@ -62,18 +62,25 @@ pub fn lowest_possible_cost(ranking: Ranking) -> F64 {
 }
 
 fn Family.log_tail_weight(self, exponent: F64) -> F64 {
-  logs.sum(@distances.size, at => -exponent * @distances[at])
+  logs.sum(@distances.size, at => @log_weight(exponent, at))
+}
+
+fn Family.log_weight(self, exponent: F64, at: Int) -> F64 {
+  @ranking.tail.log_widths[at] - exponent * @distances[at]
 }
 
 // The mean, under the curve, of a value that's 0 at the first rank and is given for the tail.
 fn Family.log_expected_mean(self, exponent: F64, log_values: [F64]) -> F64 {
   log_total_weight = logs.add(0.0, @log_tail_weight(exponent))
-  logs.sum(log_values.size, at => log_values[at] - exponent * @distances[at]) - log_total_weight
+  logs.sum(log_values.size, at => log_values[at] + @log_weight(exponent, at)) - log_total_weight
 }
 
 // The mean of such a value over the words that were counted.
 fn log_observed_mean(ranking: Ranking, log_values: [F64]) -> F64 {
-  logs.sum(log_values.size, at => log_values[at] + (ranking.log_counts[at + 1] - ranking.log_total))
+  logs.sum(
+    log_values.size,
+    at => log_values[at] + (ranking.tail.log_counts[at] - ranking.log_total),
+  )
 }
 
 // Returns ln(ln(1 + x)), given ln(x). Below e^-40, a float can't tell ln(1 + x) from x, and using
