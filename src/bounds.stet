@@ -16,10 +16,14 @@ pub fn Range.is_fixed(self) -> Bool { @low == @high }
 
 const lifted_bound = 1e9
 
-// Raises the upper bound to a billion if it's lower.
 fn Range.lifted(self) -> Range { Range { low: @low, high: max(@high, lifted_bound) } }
 
+// Raises each upper bound to a billion if it's lower, and keeps the lower bounds.
 pub fn Bounds.lifted(self) -> Bounds {
+  claim result.exponent.low == @exponent.low and result.offset.low == @offset.low
+  claim result.exponent.high == if @exponent.high < 1e9 { 1e9 } else { @exponent.high }
+  claim result.offset.high == if @offset.high < 1e9 { 1e9 } else { @offset.high }
+
   Bounds { exponent: @exponent.lifted(), offset: @offset.lifted() }
 }
 

@@ -34,6 +34,11 @@ pub fn Ranking.new(take log_counts: List<F64>) -> Ranking {
 
 pub fn Ranking.word_count(self) -> Size { @log_counts.size }
 
+// Returns a ranking that has the same likelihoods, apart from rounding, and is far quicker to fit.
+pub fn Ranking.condensed(self) -> Ranking {
+  Ranking { log_counts: @log_counts, log_total: @log_total, tail: Tail.condensed(@log_counts) }
+}
+
 // Reads a line for each word, such as "the 120", or just "120". Blank lines are skipped.
 pub fn parse(input: [u8], layout: Layout) -> Ranking {
   body = input.strip_prefix(byte_order_mark) else input

@@ -26,6 +26,20 @@ pub fn judge(ranking: Ranking, bounds: Bounds) -> Verdict {
     search.is_within(a, bounds) and search.is_within(b, bounds)
   }
 
+  // No upper bounds get an estimate for counts that have rivals once those bounds are lifted.
+  claim if result is :separated(_) and is_free(bounds) {
+    if bounds.lifted() == bounds {
+      not has_rivals_within(ranking, bounds)
+    } else {
+      not has_rivals_within(ranking.condensed(), bounds.lifted())
+    }
+  }
+
+  // Lifting never withholds an estimate if a parameter is fixed, or if it finds no rivals.
+  claim if result is :inseparable(_, :rivals_when_lifted) {
+    is_free(bounds) and has_rivals_within(ranking.condensed(), bounds.lifted())
+  }
+
   ridge = search.walk_ridge(ranking, bounds)
   best = ridge.best
 
@@ -38,13 +52,18 @@ pub fn judge(ranking: Ranking, bounds: Bounds) -> Verdict {
     return :inseparable(best.cost, :rivals(a, b))
   }
 
-  // An upper bound can also cut the rivals off, even if the best pair isn't on it.
+  // An upper bound can also cut the rivals off, even if the best pair isn't on it. This second
+  // search is much longer than the first, but none of its numbers are shown, so it's condensed.
   lifted = bounds.lifted()
-  if free == 2 and lifted != bounds and has_rivals_within(ranking, lifted) {
+  if free == 2 and lifted != bounds and has_rivals_within(ranking.condensed(), lifted) {
     return :inseparable(best.cost, :rivals_when_lifted)
   }
 
   :separated(best)
+}
+
+spec fn is_free(bounds: Bounds) -> Bool {
+  bounds.exponent.low < bounds.exponent.high and bounds.offset.low < bounds.offset.high
 }
 
 fn has_rivals_within(ranking: Ranking, bounds: Bounds) -> Bool {

@@ -1,7 +1,7 @@
 import random
 import ./helpers { SmallBounds, SmallCounts, bounded, curve_counts, floats, pairs_within }
 import ./helpers { plain_best_exponent, plain_log_likelihood, ranked, scaled_log_likelihood }
-import ./helpers { up_to_a_billion }
+import ./helpers { Runs, counts_in_runs, up_to_a_billion }
 
 fn verdict(counts: [F64], bounds: Bounds = bounded()) -> Verdict { judge(ranked(counts), bounds) }
 
@@ -118,6 +118,17 @@ test "no upper bounds get an estimate that wide ones wouldn't" (
   bounds = small.bounds()
   if bounds.exponent.is_fixed() or bounds.offset.is_fixed() { return }
   if is_separated(values, bounds) { expect is_separated(values, up_to_a_billion(bounds)) }
+}
+
+test "thousands of words get the verdict that wide bounds give them" (runs: Runs, shift: u8) {
+  // Adding the same to each count flattens them.
+  values = counts_in_runs(runs).map(count => count + F64(shift).powi(2))
+  wide = verdict(values, up_to_a_billion(bounded()))
+  match verdict(values, bounded(offsets: (0.0, 1.0))) {
+    :separated(_) => expect wide is :separated(_)
+    :inseparable(_, :rivals_when_lifted) => expect wide is :inseparable(_, :rivals(_, _))
+    :inseparable(_, :rivals(_, _) | :even_counts | :too_few_words) => {}
+  }
 }
 
 test "an estimate's counts have no good pairs far apart" (counts: SmallCounts, small: SmallBounds) {

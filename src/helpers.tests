@@ -5,6 +5,13 @@ import ./counts { Ranking }
 pub type SmallCount = Int where 0 <= it <= 2000
 pub type SmallCounts = List<SmallCount> where 1 <= it.size <= 12 and it.any(count => count > 0)
 
+// Counts for a test to generate, in runs of equal ones, so that there can be thousands.
+pub type Runs = List<(u8, SmallCount)> where it.size <= 12
+
+pub fn counts_in_runs(runs: [(u8, SmallCount)]) -> List<F64> {
+  runs.flat_map(((size, count)) => List.filled(Int(size), F64(count))) + [1.0]
+}
+
 pub fn floats(counts: [SmallCount]) -> List<F64> { counts.map(count => F64(count)) }
 
 pub fn ranked(counts: [F64]) -> Ranking { Ranking(counts.map(count => count.ln())) }
