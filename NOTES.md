@@ -15,6 +15,7 @@ None.
 ## Other rules
 - Words are compared byte for byte, so `The` and `the` are two words.
 - A word that's listed twice is refused.
+- Lifting the upper bounds may at most double the time that an ordinary text takes.
 - Blank lines, CR LF and a byte-order mark are accepted. There are no comments or header lines.
 - Either every line has a word or none has, and at least one count is above 0.
 - A parameter whose bounds are equal is marked as fixed, and not as on a bound.

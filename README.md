@@ -35,7 +35,7 @@ An estimate that lands on a bound is flagged. To fix a parameter, give it equal 
 It exits with 0 for either kind of report, 1 for bad counts, 2 for bad options or a file that can't be read, and 3 if the output can't be written. A million different words take about 10 seconds.
 
 ## How it decides
-**The search.** Each offset has one best exponent, which is found as the root of the likelihood's slope. The search steps through the offsets, by at most a factor of 1.5 in 1 + offset, and climbs every peak that it passes. Sums are done in logarithms, scaled by the largest term.
+**The search.** Each offset has one best exponent, which is found as the root of the likelihood's slope. The search steps through the offsets, by at most a factor of 1.5 in 1 + offset, and climbs every peak that it passes. Sums are done in logarithms, scaled by the largest term. The search with lifted bounds, below, replaces each long run of ranks with twenty weighted points that give the same sums apart from rounding, so it adds little time.
 
 **Flatness.** A pair fits *about equally well* if its log-likelihood is within 1.92 of the best, which is the usual 95% likelihood-ratio limit. That is widened by the rounding error, which only matters for huge counts. There's no estimate if any of these holds:
 - Two such pairs within the bounds are *quite different*: one's exponent is at least twice the other's and 0.25 higher, or its 1 + offset is at least four times the other's. The pairs that it tries are those with the lowest and highest such offsets, and then the lowest and highest such exponents at those offsets and at the best one.
@@ -43,7 +43,7 @@ It exits with 0 for either kind of report, 1 for bad counts, 2 for bad options o
 - Both parameters are free, and equal probabilities fit about as well as any probabilities could.
 - There are no more words than free parameters.
 
-So lowering an upper bound can't get you an estimate. The limit of that rule is that nothing is tried above 1,000,000,000, unless your own bound is higher, or below a lower bound. Pairs out there may still fit about as well.
+**The limit of lifting.** Nothing is tried below your lower bounds, or above 1,000,000,000 unless your own bound is higher. So a lower bound can still hide quite different pairs, and so can that billion. With enough words or large enough counts, even nearly flat ones tell an offset of a billion from a quarter of that. They then get an estimate within your bounds, flagged if it's on one.
 
 **To estimate one parameter from counts that can't separate the two, fix the other,** as with `--min-offset 2.7 --max-offset 2.7`. No bound is lifted then, and the estimate holds only for the value that you chose.
 
@@ -52,10 +52,13 @@ The test treats the words of the text as independent draws, and their ranks as k
 ## What's proved, and what's tested
 Proved, for every input:
 - The search's estimate, and any rival pair, is within the bounds that the search is given.
+- Lifting raises each upper bound to 1,000,000,000 if it's lower, and changes nothing else.
+- With neither parameter fixed, there's an estimate only if the search with lifted bounds found no rival pairs. Lifting withholds one only if that search found some, and neither is fixed. That the search finds the right pairs is only tested.
 - A value is classed as on its lower or upper bound exactly when it is. Rounding it for the report never moves it onto a bound, off one or past one.
 - Ranking keeps every count that it's given, and puts them in order from most to least, provided that none is a NaN.
 
 Only tested:
 - Reading the counts and the options, and the report's wording, including the flags.
 - That the pair is the most likely one, that its log-likelihood is right, and the verdict on flatness. These are compared with the plain formula on generated counts and bounds, and with curves whose parameters are known.
+- That the weighted points give the same sums and the same verdict as the ranks that they replace.
 - That nothing overflows or underflows, with counts of thousands of digits and bounds up to the largest float.
