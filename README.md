@@ -38,7 +38,7 @@ It exits with 0 for either kind of report, 1 for bad counts, 2 for bad options o
 **The search.** Each offset has one best exponent, which is found as the root of the likelihood's slope. The search steps through the offsets, by at most a factor of 1.5 in 1 + offset, and climbs every peak that it passes. Sums are done in logarithms, scaled by the largest term. The search with lifted bounds, below, replaces each long run of ranks with twenty weighted points that give the same sums apart from rounding, so it adds little time.
 
 **Flatness.** A pair fits *about equally well* if its log-likelihood is within 1.92 of the best, which is the usual 95% likelihood-ratio limit. That is widened by the rounding error, which only matters for huge counts. There's no estimate if any of these holds:
-- Two such pairs within the bounds are *quite different*: one's exponent is at least twice the other's and 0.25 higher, or its 1 + offset is at least four times the other's. The pairs that it tries are those with the lowest and highest such offsets, and then the lowest and highest such exponents at those offsets and at the best one.
+- Two such pairs within the bounds are *quite different*: one's exponent is at least twice the other's and 0.25 higher, or its 1 + offset is at least four times the other's. It finds the lowest and highest such offsets, and then searches all the offsets between them for quite different exponents. It finds those limits to about a millionth, so it can miss pairs that pass the test by less than that.
 - Both parameters are free, and the same test finds quite different pairs with the upper bounds *lifted*: each is raised to 1,000,000,000 if it's lower, and the lower bounds are kept. It measures from the best pair within those bounds. The report then shows no pair, and gives the best log-likelihood within your own bounds.
 - Both parameters are free, and equal probabilities fit about as well as any probabilities could.
 - There are no more words than free parameters.

@@ -70,12 +70,15 @@ fn has_rivals_within(ranking: Ranking, bounds: Bounds) -> Bool {
   find_rivals(ranking, bounds, search.walk_ridge(ranking, bounds)) is not none
 }
 
-// An exponent has to double, and by enough to matter near 0. An offset is measured as 1 + offset.
-// It has to change more, as it only shapes the first ranks, and so is known less precisely.
+// An offset is measured as 1 + offset. It has to change more than an exponent does, as it only
+// shapes the first ranks, and so is known less precisely.
 fn is_quite_different(lower: Fit, higher: Fit) -> Bool {
-  higher.exponent >= max(2.0 * lower.exponent, lower.exponent + 0.25)
+  higher.exponent >= quite_steeper(lower.exponent)
     or 1.0 + higher.offset >= 4.0 * (1.0 + lower.offset)
 }
+
+// An exponent has to double, and by enough to matter near 0.
+fn quite_steeper(exponent: F64) -> F64 { max(2.0 * exponent, exponent + 0.25) }
 
 // True if a level curve fits about as well as any probabilities at all could. It has the exponent
 // 0, and any offset.
@@ -85,25 +88,88 @@ fn is_even(ranking: Ranking) -> Bool {
 }
 
 // Looks along the ridge first. If the offset's bounds cut that short, the exponent may still be
-// loose, so it then looks across the ridge, at its ends and at its peak.
+// loose, so it then looks across the ridge, at every offset between its ends.
 fn find_rivals(ranking: Ranking, bounds: Bounds, ridge: Ridge) -> (Fit, Fit)? {
   proved require search.is_within(ridge.best, bounds)
   proved require every point in ridge.points { search.is_within(point, bounds) }
 
   claim if result is some((a, b)) { search.is_within(a, bounds) and search.is_within(b, bounds) }
 
-  standard = Standard(ranking, ridge.best.cost)
+  best = ridge.best
+  standard = Standard(ranking, best.cost)
   first = ridge_end(ranking, bounds, standard, ridge.points)
   last = ridge_end(ranking, bounds, standard, ridge.points.reversed())
   if is_quite_different(first, last) { return (first, last) }
 
-  var gentlest = ridge.best, steepest = ridge.best
-  for fit in [first, ridge.best, last] {
-    invariant search.is_within(gentlest, bounds) and search.is_within(steepest, bounds)
+  region = Region { ranking, bounds, standard, best }
+  offsets = Range { low: min(first.offset, last.offset), high: max(first.offset, last.offset) }
+  (gentle, steep) = try region.distant_exponents(offsets)
 
-    family = Family(ranking, fit.offset)
-    gentle = gentlest_in(family, bounds.exponent, standard, fit)
-    steep = steepest_in(family, bounds.exponent, standard, fit)
+  // Those two are only just different enough. The ridge's peak and ends usually have plainer ones.
+  region.rivals_across([first, best, last]) else region.rivals_across([gentle, steep])
+}
+
+// The pairs within the bounds that meet the standard.
+type Region { ranking: read Ranking, bounds: Bounds, standard: Standard, best: Fit }
+
+// Finds two of them that have quite different exponents, given the range of their offsets.
+//
+// There are two if, for some *split*, one pair is no steeper than the split and another is quite
+// steeper than it. If just one side has a pair, only a split that's further into that side could
+// do. If neither has, none could, and for most texts the first split shows that.
+fn Region.distant_exponents(self, offsets: Range) -> (Fit, Fit)? {
+  var low = @bounds.exponent.low, high = @best.exponent
+
+  // This leaves the best pair about midway between the two sides.
+  var split = max(low, min(0.7 * high, high - 0.125))
+  while high - low > tolerance * (1.0 + high) {
+    match @sides(split, offsets) {
+      (some(gentle), some(steep)) => return (gentle, steep)
+      (some(_), none) => high = split
+      (none, some(_)) => low = split
+      (none, none) => return none
+    }
+
+    split = low + (high - low) / 2.0
+  }
+
+  // Halving never reaches the lower bound, which is the only split for bounds such as 1 and 2.
+  (gentle, steep) = @sides(low, offsets)
+  (try gentle, try steep)
+}
+
+// Returns its best pair on the gentle side of a split, and its best on the steep side.
+fn Region.sides(self, split: F64, offsets: Range) -> (Fit?, Fit?) {
+  gentle = @best_between(@bounds.exponent.low, split, offsets)
+  steep = @best_between(quite_steeper(split), @bounds.exponent.high, offsets)
+  (gentle, steep)
+}
+
+// Returns its best pair with an exponent from `low` to `high`, if it has one.
+fn Region.best_between(self, low: F64, high: F64, offsets: Range) -> Fit? {
+  if low <= @best.exponent <= high { return @best }
+  if not (@bounds.exponent.low <= low <= high <= @bounds.exponent.high) { return none }
+
+  fit = search.walk_ridge(@ranking, Bounds { exponent: Range { low, high }, offset: offsets }).best
+  if @standard.margin(fit.cost) >= 0.0 { fit } else { none }
+}
+
+// Returns its gentlest and steepest pairs at the offsets of `starts`, if they're quite different.
+fn Region.rivals_across(self, starts: [Fit]) -> (Fit, Fit)? {
+  proved require search.is_within(@best, @bounds)
+  proved require every start in starts { search.is_within(start, @bounds) }
+
+  claim if result is some((a, b)) {
+    search.is_within(a, @bounds) and search.is_within(b, @bounds)
+  }
+
+  var gentlest = @best, steepest = @best
+  for start in starts {
+    invariant search.is_within(gentlest, @bounds) and search.is_within(steepest, @bounds)
+
+    family = Family(@ranking, start.offset)
+    gentle = gentlest_in(family, @bounds.exponent, @standard, start)
+    steep = steepest_in(family, @bounds.exponent, @standard, start)
     if gentle.exponent < gentlest.exponent { gentlest = gentle }
     if steep.exponent > steepest.exponent { steepest = steep }
   }

@@ -1,7 +1,8 @@
+import math
 import random
 import ./helpers { SmallBounds, SmallCounts, bounded, curve_counts, floats, pairs_within }
 import ./helpers { plain_best_exponent, plain_log_likelihood, ranked, scaled_log_likelihood }
-import ./helpers { Runs, counts_in_runs, up_to_a_billion }
+import ./helpers { Runs, counts_in_runs, last_passing, outline, up_to_a_billion }
 
 fn verdict(counts: [F64], bounds: Bounds = bounded()) -> Verdict { judge(ranked(counts), bounds) }
 
@@ -152,4 +153,71 @@ test "an estimate's counts have no good pairs far apart" (counts: SmallCounts, s
     expect good.all(((s, _, _)) => s < 2.0 * exponent or s < exponent + 0.25)
     expect good.all(((_, q, _)) => 1.0 + q < 4.0 * (1.0 + offset))
   }
+}
+
+test "rivals in the exponent are found between the ridge's peak and its ends" {
+  counts: List<F64> = each(
+    [131.0, 19.0, 16.0, 15.0, 1.0],
+    [81.0, 42.0, 21.0, 21.0, 15.0, 14.0, 14.0, 9.0, 8.0, 7.0, 7.0, 7.0],
+  )
+  :inseparable(best_cost, :rivals(a, b)) = verdict(counts) else panic("there should be rivals")
+  expect_true_rivals(counts, best_cost, a, b)
+}
+
+// The README's rule, for pairs of (exponent, offset).
+fn are_quite_different(lower: (F64, F64), higher: (F64, F64)) -> Bool {
+  (higher.0 >= 2.0 * lower.0 and higher.0 >= lower.0 + 0.25)
+    or 1.0 + higher.1 >= 4.0 * (1.0 + lower.1)
+}
+
+fn expect_no_rivals_among(pairs: [(F64, F64)]) {
+  for lower in pairs {
+    expect not pairs.any(higher => are_quite_different(lower, higher))
+  }
+}
+
+fn expect_true_rivals(counts: [F64], best_cost: F64, a: Fit, b: Fit) {
+  expect are_quite_different((a.exponent, a.offset), (b.exponent, b.offset))
+  for rival in [a, b] {
+    log_likelihood = scaled_log_likelihood(counts, rival.exponent, rival.offset)
+    expect (-rival.cost.exp()).is_near(log_likelihood, 1e-6)
+    expect -1e-6 <= -best_cost.exp() - log_likelihood <= 1.9208
+  }
+}
+
+fn scaled(counts: [F64], log_scale: F64) -> List<F64> {
+  counts.map(count => count * log_scale.exp())
+}
+
+// Drawn counts are seldom near the limit of the test. But multiplying them all multiplies every
+// log-likelihood, so this finds where they gain an estimate, and checks the verdict on each side.
+fn expect_estimate_begins_at_the_limit(counts: [F64], bounds: Bounds) {
+  if not is_separated(scaled(counts, 8.0), bounds) { return }
+  one_word = -math.sum(counts).ln()  // The program refuses a text that's shorter than this.
+  log_scale = last_passing(8.0, one_word, at => is_separated(scaled(counts, at), bounds))
+
+  enough = scaled(counts, log_scale)
+  :separated(best) = verdict(enough, bounds) else panic("this scale passed")
+  limit = scaled_log_likelihood(enough, best.exponent, best.offset) - 1.9207
+  pairs = outline(enough, bounds, best.offset, limit)
+  expect not pairs.is_empty()
+  expect_no_rivals_among(pairs)
+
+  too_few = scaled(counts, log_scale - 1e-5)
+  if verdict(too_few, bounds) is :inseparable(best_cost, :rivals(a, b)) {
+    expect_true_rivals(too_few, best_cost, a, b)
+  }
+}
+
+test "an estimate begins where the rivals end" (counts: SmallCounts, small: SmallBounds) {
+  expect_estimate_begins_at_the_limit(floats(counts), small.bounds())
+}
+
+test "an estimate begins where the rivals end, for counts like a text's" (counts: SmallCounts) {
+  // Drawn counts that have no pattern mostly leave the offset loose long after the exponent.
+  values = List.filled_by(counts.size + 2, at => {
+    (1000.0 + F64(counts[at % counts.size])) / F64(at + 1).pow(1.0 + F64(counts[0] % 3) / 2.0)
+  })
+
+  expect_estimate_begins_at_the_limit(values, bounded())
 }

@@ -1,4 +1,5 @@
 // Test data, and a plain model of the spec that shares no code with the program.
+import math { pi }
 import ./bounds { Bounds, Range }
 import ./counts { Ranking }
 
@@ -89,4 +90,41 @@ pub fn plain_best_exponent(counts: [F64], exponents: Range, offset: F64) -> F64 
   }
 
   low.expm1()
+}
+
+// Halves the gap between a value that passes a test and one that may not. Returns the furthest one
+// that it saw pass.
+pub fn last_passing(start: F64, limit: F64, passes: fn(F64) -> Bool) -> F64 {
+  if passes(limit) { return limit }
+  var inside = start, outside = limit
+  for _ in 0..24 {
+    middle = (inside + outside) / 2.0
+    if passes(middle) { inside = middle } else { outside = middle }
+  }
+
+  inside
+}
+
+// Returns (exponent, offset) pairs all around the edge of the region whose log-likelihood is at
+// least `limit`. It starts from an offset in that region, and looks five times as far each way.
+pub fn outline(counts: [F64], bounds: Bounds, start: F64, limit: F64) -> List<(F64, F64)> {
+  ends = [(1.0 + start) / 5.0 - 1.0, (1.0 + start) * 5.0 - 1.0].map(far => {
+    last_passing(start, far.clamp(bounds.offset.low, bounds.offset.high), offset => {
+      exponent = plain_best_exponent(counts, bounds.exponent, offset)
+      scaled_log_likelihood(counts, exponent, offset) >= limit
+    })
+  })
+
+  var pairs = List<(F64, F64)>()
+  for step in 0..=40 {
+    // These crowd toward the ends, where the edge turns fastest.
+    offset = ends[0] + (ends[1] - ends[0]) * (1.0 - (pi * F64(step) / 40.0).cos()) / 2.0
+    best = plain_best_exponent(counts, bounds.exponent, offset)
+    for far in [bounds.exponent.low, min(bounds.exponent.high, 5.0 * best + 1.0)] {
+      exponent = last_passing(best, far, at => scaled_log_likelihood(counts, at, offset) >= limit)
+      if scaled_log_likelihood(counts, exponent, offset) >= limit { pairs.push((exponent, offset)) }
+    }
+  }
+
+  pairs
 }
