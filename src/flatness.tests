@@ -75,18 +75,12 @@ test "the verdict agrees with the plain formula" (counts: SmallCounts, small: Sm
   bounds = small.bounds()
   match verdict(values, bounds) {
     :separated(best) => {
-      // No two pairs on a grid are both clearly good and clearly different.
-      limit = plain_log_likelihood(values, best.exponent, best.offset) - 1.8
-      good = pairs_within(bounds).filter(((s, q)) => plain_log_likelihood(values, s, q) >= limit)
-      for (exponent, offset) in good {
-        expect good.all(((s, q)) => s < 2.0 * exponent or s < exponent + 0.25)
-        expect good.all(((_, q)) => 1.0 + q < 4.0 * (1.0 + offset))
-      }
+      limit = plain_log_likelihood(values, best.exponent, best.offset) - 1.9207
+      expect_no_rivals_among(
+        pairs_within(bounds).filter(((s, q)) => plain_log_likelihood(values, s, q) >= limit)
+      )
     }
-    :inseparable(best_cost, :rivals(a, b)) => for rival in [a, b] {
-      drop = -best_cost.exp() - plain_log_likelihood(values, rival.exponent, rival.offset)
-      expect -1e-6 <= drop <= 1.9208
-    }
+    :inseparable(best_cost, :rivals(a, b)) => expect_true_rivals(values, best_cost, a, b)
     :inseparable(best_cost, :rivals_when_lifted) => {
       expect not bounds.exponent.is_fixed() and not bounds.offset.is_fixed()
       best = search.walk_ridge(ranked(values), bounds).best
@@ -97,10 +91,7 @@ test "the verdict agrees with the plain formula" (counts: SmallCounts, small: Sm
 
       :inseparable(wide_cost, :rivals(a, b)) =
         verdict(values, up_to_a_billion(bounds)) else panic("wide bounds should show the rivals")
-      for rival in [a, b] {
-        drop = -wide_cost.exp() - scaled_log_likelihood(values, rival.exponent, rival.offset)
-        expect -1e-6 <= drop <= 1.9208
-      }
+      expect_true_rivals(values, wide_cost, a, b)
     }
     :inseparable(_, :too_few_words) => expect counts.size <= 2
     :inseparable(_, :even_counts) => {
@@ -147,12 +138,11 @@ test "an estimate's counts have no good pairs far apart" (counts: SmallCounts, s
     (exponent, offset, scaled_log_likelihood(values, exponent, offset))
   })
 
-  best = ridge.max_by(point => point.2) else panic("the ridge has points")
-  good = ridge.filter(point => point.2 >= best.2 - 1.8)
-  for (exponent, offset, _) in good {
-    expect good.all(((s, _, _)) => s < 2.0 * exponent or s < exponent + 0.25)
-    expect good.all(((_, q, _)) => 1.0 + q < 4.0 * (1.0 + offset))
-  }
+  // The limit is measured from the best pair, which is seldom one of those points.
+  :separated(best) = verdict(values, wide) else panic("wide bounds should give an estimate too")
+  limit = scaled_log_likelihood(values, best.exponent, best.offset) - 1.9207
+  expect ridge.all(point => point.2 <= limit + 1.9208)
+  expect_no_rivals_among(ridge.filter(point => point.2 >= limit).map(point => (point.0, point.1)))
 }
 
 test "rivals in the exponent are found between the ridge's peak and its ends" {
@@ -220,4 +210,44 @@ test "an estimate begins where the rivals end, for counts like a text's" (counts
   })
 
   expect_estimate_begins_at_the_limit(values, bounded())
+}
+
+// Every pair that the next tests allow fits these about as well, so the bounds alone decide.
+const vague: List<F64> = [2.0, 1.0]
+
+fn just_below(value: F64) -> F64 { value.nextafter(-1.0) }
+
+test "an exponent has to double, and rise by 0.25, to be quite different" {
+  (low, high) = each((1.0, 2.0), (0.3, 0.6), (0.25, 0.5), (0.125, 0.375), (0.0, 0.25))
+  expect has_rivals(vague, bounded((low, high), (1.0, 1.0)))
+  expect is_separated(vague, bounded((low, just_below(high)), (1.0, 1.0)))
+}
+
+test "1 + the offset has to grow fourfold to be quite different" {
+  (low, high) = each((0.0, 3.0), (-0.75, 0.0), (9.0, 39.0))
+  expect has_rivals(vague, bounded((0.5, 0.5), (low, high)))
+  expect is_separated(vague, bounded((0.5, 0.5), (low, high - 1e-12)))
+}
+
+test "exponents on both bounds are rivals, even if they need different offsets" {
+  counts = [131.0, 19.0, 16.0, 15.0, 1.0]
+  expect verdict(counts, bounded((1.7625, 3.525))) is :inseparable(_, :rivals(a, b))
+    and (a.exponent, b.exponent) == (1.7625, 3.525)
+  expect verdict(counts, bounded((1.7625, just_below(3.525))))
+    is :inseparable(_, :rivals_when_lifted)
+}
+
+test "a pair fits about as well until it's 1.920729 below the best" {
+  // One word has every count, and the probability 2/3 at exponent 1 and 4/5 at exponent 2.
+  bounds = bounded((1.0, 2.0), (0.0, 0.0))
+  drop_per_count = (0.8 * 1.5).ln()
+  expect has_rivals([1.920729 / drop_per_count, 0.0], bounds)
+  expect is_separated([1.92073 / drop_per_count, 0.0], bounds)
+}
+
+test "counts are even until equal probabilities are 1.920729 below their own shares" {
+  gain_per_count = 2.0 * 1.5.ln() + 2.0 * 0.75.ln()
+  expect verdict(scaled([2.0, 1.0, 1.0], (1.920729 / gain_per_count).ln()))
+    is :inseparable(_, :even_counts)
+  expect has_rivals(scaled([2.0, 1.0, 1.0], (1.92073 / gain_per_count).ln()))
 }
