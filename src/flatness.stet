@@ -26,6 +26,19 @@ pub fn judge(ranking: Ranking, bounds: Bounds) -> Verdict {
     search.is_within(a, bounds) and search.is_within(b, bounds)
   }
 
+  // An estimate is the search's best pair, and any other report has that pair's log-likelihood.
+  claim match result {
+    :separated(fit) => identical(fit, search.walk_ridge(ranking, bounds).best)
+    :inseparable(best_cost, _) => identical(best_cost, search.walk_ridge(ranking, bounds).best.cost)
+  }
+
+  // It has no rivals within the user's own bounds, whether or not a parameter is fixed.
+  claim if result is :separated(_) {
+    not has_rivals_within(ranking, bounds)
+      and ranking.word_count() > free_parameters(bounds)
+      and not (is_free(bounds) and is_even(ranking))
+  }
+
   // No upper bounds get an estimate for counts that have rivals once those bounds are lifted.
   claim if result is :separated(_) and is_free(bounds) {
     if bounds.lifted() == bounds {
@@ -35,9 +48,15 @@ pub fn judge(ranking: Ranking, bounds: Bounds) -> Verdict {
     }
   }
 
-  // Lifting never withholds an estimate if a parameter is fixed, or if it finds no rivals.
-  claim if result is :inseparable(_, :rivals_when_lifted) {
-    is_free(bounds) and has_rivals_within(ranking.condensed(), bounds.lifted())
+  // An estimate is only withheld for a reason that's true.
+  claim if result is :inseparable(_, reason) {
+    match reason {
+      :too_few_words => ranking.word_count() <= free_parameters(bounds)
+      :even_counts => is_free(bounds) and is_even(ranking)
+      :rivals(_, _) => has_rivals_within(ranking, bounds)
+      :rivals_when_lifted =>
+        is_free(bounds) and has_rivals_within(ranking.condensed(), bounds.lifted())
+    }
   }
 
   ridge = search.walk_ridge(ranking, bounds)
@@ -64,6 +83,15 @@ pub fn judge(ranking: Ranking, bounds: Bounds) -> Verdict {
 
 spec fn is_free(bounds: Bounds) -> Bool {
   bounds.exponent.low < bounds.exponent.high and bounds.offset.low < bounds.offset.high
+}
+
+spec fn free_parameters(bounds: Bounds) -> Int {
+  if is_free(bounds) { return 2 }
+  if bounds.exponent.low < bounds.exponent.high or bounds.offset.low < bounds.offset.high {
+    1
+  } else {
+    0
+  }
 }
 
 fn has_rivals_within(ranking: Ranking, bounds: Bounds) -> Bool {

@@ -22,13 +22,35 @@ pub spec fn is_within(fit: Fit, bounds: Bounds) -> Bool {
     and bounds.offset.low <= fit.offset <= bounds.offset.high
 }
 
+// True if a fit's cost is that of its own exponent and offset.
+pub spec fn has_own_cost(fit: Fit, ranking: Ranking) -> Bool {
+  opaque
+  identical(fit.cost, Family(ranking, fit.offset).cost(fit.exponent))
+}
+
 pub fn walk_ridge(ranking: Ranking, bounds: Bounds) -> Ridge {
-  claim is_within(result.best, bounds)
-  claim every point in result.points { is_within(point, bounds) }
+  claim is_within(result.best, bounds) and has_own_cost(result.best, ranking)
+  claim every point in result.points { is_within(point, bounds) and has_own_cost(point, ranking) }
+
+  // It tries both of the offset's bounds, and keeps the best of all that it tries.
+  claim result.points.first() is some(point) and point.offset == bounds.offset.low
+  claim result.points.last() is some(point) and point.offset == bounds.offset.high
+  claim if every point in result.points { not point.cost.is_nan() } {
+    every point in result.points { result.best.cost <= point.cost }
+  }
 
   var points = List<Fit>(), rising: Sample? = none
-  for offset in offset_grid(bounds.offset) {
-    invariant every point in points { is_within(point, bounds) }
+  grid = offset_grid(bounds.offset)
+  for at, offset in grid {
+    invariant if at == 0 {
+      points.is_empty() and rising is none
+    } else {
+      points.size > 0
+        and points[0].offset == grid[0]
+        and points[points.size - 1].offset == grid[at - 1]
+    }
+
+    invariant every point in points { is_within(point, bounds) and has_own_cost(point, ranking) }
     invariant if rising is some(sample) { bounds.offset.has(sample.at) }
 
     (fit, slope) = ridge_point(ranking, bounds.exponent, offset)
@@ -45,6 +67,7 @@ pub fn walk_ridge(ranking: Ranking, bounds: Bounds) -> Ridge {
 // Returns the best fit that has this family's offset.
 pub fn best_in(family: Family, exponents: Range) -> Fit {
   claim exponents.has(result.exponent) and identical(result.offset, family.offset)
+  claim identical(result.cost, family.cost(result.exponent))
 
   exponent = roots.crossing_above(
     exponents.low,
@@ -74,6 +97,7 @@ fn peak(ranking: Ranking, bounds: Bounds, rising: Sample, falling: Sample) -> Fi
 // Returns both bounds, and offsets between them that are evenly spaced in ln(1 + offset).
 fn offset_grid(offsets: Range) -> List<F64> {
   claim every offset in result { offsets.has(offset) }
+  claim result.size > 0 and result[0] == offsets.low and result[result.size - 1] == offsets.high
 
   start = offsets.low.log1p()
   span = offsets.high.log1p() - start
