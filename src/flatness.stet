@@ -26,6 +26,13 @@ pub fn judge(ranking: Ranking, bounds: Bounds) -> Verdict {
     search.is_within(a, bounds) and search.is_within(b, bounds)
   }
 
+  // Rivals are quite different, and the likelihood-ratio test rejects neither of them.
+  claim if result is :inseparable(best_cost, :rivals(a, b)) {
+    are_far_apart(a, b)
+      and is_good(a, ranking, Standard(ranking, best_cost))
+      and is_good(b, ranking, Standard(ranking, best_cost))
+  }
+
   // An estimate is the search's best pair, and any other report has that pair's log-likelihood.
   claim match result {
     :separated(fit) => identical(fit, search.walk_ridge(ranking, bounds).best)
@@ -94,6 +101,17 @@ spec fn free_parameters(bounds: Bounds) -> Int {
   }
 }
 
+// The README's rule, which is kept apart from the code that applies it.
+spec fn are_far_apart(lower: Fit, higher: Fit) -> Bool {
+  (higher.exponent >= 2.0 * lower.exponent and higher.exponent >= lower.exponent + 0.25)
+    or 1.0 + higher.offset >= 4.0 * (1.0 + lower.offset)
+}
+
+spec fn is_good(fit: Fit, ranking: Ranking, standard: Standard) -> Bool {
+  search.has_own_cost(fit, ranking)
+    and not (fit.cost > standard.best_cost and standard.margin(fit.cost) < 0.0)
+}
+
 fn has_rivals_within(ranking: Ranking, bounds: Bounds) -> Bool {
   find_rivals(ranking, bounds, search.walk_ridge(ranking, bounds)) is not none
 }
@@ -101,6 +119,8 @@ fn has_rivals_within(ranking: Ranking, bounds: Bounds) -> Bool {
 // An offset is measured as 1 + offset. It has to change more than an exponent does, as it only
 // shapes the first ranks, and so is known less precisely.
 fn is_quite_different(lower: Fit, higher: Fit) -> Bool {
+  claim result == are_far_apart(lower, higher)
+
   higher.exponent >= quite_steeper(lower.exponent)
     or 1.0 + higher.offset >= 4.0 * (1.0 + lower.offset)
 }
@@ -120,8 +140,14 @@ fn is_even(ranking: Ranking) -> Bool {
 fn find_rivals(ranking: Ranking, bounds: Bounds, ridge: Ridge) -> (Fit, Fit)? {
   proved require search.is_within(ridge.best, bounds)
   proved require every point in ridge.points { search.is_within(point, bounds) }
+  proved require search.has_own_cost(ridge.best, ranking)
+  proved require every point in ridge.points { search.has_own_cost(point, ranking) }
 
   claim if result is some((a, b)) { search.is_within(a, bounds) and search.is_within(b, bounds) }
+  claim if result is some((a, b)) {
+    standard = Standard(ranking, ridge.best.cost)
+    are_far_apart(a, b) and is_good(a, ranking, standard) and is_good(b, ranking, standard)
+  }
 
   best = ridge.best
   standard = Standard(ranking, best.cost)
@@ -140,12 +166,24 @@ fn find_rivals(ranking: Ranking, bounds: Bounds, ridge: Ridge) -> (Fit, Fit)? {
 // The pairs within the bounds that meet the standard.
 type Region { ranking: read Ranking, bounds: Bounds, standard: Standard, best: Fit }
 
+spec fn Region.has(self, fit: Fit) -> Bool {
+  search.is_within(fit, @bounds) and is_good(fit, @ranking, @standard)
+}
+
+spec fn Region.can_search(self, offsets: Range) -> Bool {
+  @has(@best) and @bounds.offset.low <= offsets.low and offsets.high <= @bounds.offset.high
+}
+
 // Finds two of them that have quite different exponents, given the range of their offsets.
 //
 // There are two if, for some *split*, one pair is no steeper than the split and another is quite
 // steeper than it. If just one side has a pair, only a split that's further into that side could
 // do. If neither has, none could, and for most texts the first split shows that.
 fn Region.distant_exponents(self, offsets: Range) -> (Fit, Fit)? {
+  proved require @can_search(offsets)
+
+  claim if result is some((a, b)) { @has(a) and @has(b) }
+
   var low = @bounds.exponent.low, high = @best.exponent
 
   // This leaves the best pair about midway between the two sides.
@@ -168,6 +206,8 @@ fn Region.distant_exponents(self, offsets: Range) -> (Fit, Fit)? {
 
 // Returns its best pair on the gentle side of a split, and its best on the steep side.
 fn Region.sides(self, split: F64, offsets: Range) -> (Fit?, Fit?) {
+  proved require @can_search(offsets)
+
   gentle = @best_between(@bounds.exponent.low, split, offsets)
   steep = @best_between(quite_steeper(split), @bounds.exponent.high, offsets)
   (gentle, steep)
@@ -175,6 +215,10 @@ fn Region.sides(self, split: F64, offsets: Range) -> (Fit?, Fit?) {
 
 // Returns its best pair with an exponent from `low` to `high`, if it has one.
 fn Region.best_between(self, low: F64, high: F64, offsets: Range) -> Fit? {
+  proved require @can_search(offsets)
+
+  claim if result is some(fit) { @has(fit) }
+
   if low <= @best.exponent <= high { return @best }
   if not (@bounds.exponent.low <= low <= high <= @bounds.exponent.high) { return none }
 
@@ -184,16 +228,13 @@ fn Region.best_between(self, low: F64, high: F64, offsets: Range) -> Fit? {
 
 // Returns its gentlest and steepest pairs at the offsets of `starts`, if they're quite different.
 fn Region.rivals_across(self, starts: [Fit]) -> (Fit, Fit)? {
-  proved require search.is_within(@best, @bounds)
-  proved require every start in starts { search.is_within(start, @bounds) }
+  proved require @has(@best) and every start in starts { @has(start) }
 
-  claim if result is some((a, b)) {
-    search.is_within(a, @bounds) and search.is_within(b, @bounds)
-  }
+  claim if result is some((a, b)) { @has(a) and @has(b) and are_far_apart(a, b) }
 
   var gentlest = @best, steepest = @best
   for start in starts {
-    invariant search.is_within(gentlest, @bounds) and search.is_within(steepest, @bounds)
+    invariant @has(gentlest) and @has(steepest)
 
     family = Family(@ranking, start.offset)
     gentle = gentlest_in(family, @bounds.exponent, @standard, start)
@@ -207,9 +248,11 @@ fn Region.rivals_across(self, starts: [Fit]) -> (Fit, Fit)? {
 
 // Follows the ridge through `points`, and returns the first pair that meets the standard.
 fn ridge_end(ranking: Ranking, bounds: Bounds, standard: Standard, points: [Fit]) -> Fit {
-  proved require every point in points { search.is_within(point, bounds) }
+  proved require every point in points {
+    search.is_within(point, bounds) and search.has_own_cost(point, ranking)
+  }
 
-  claim search.is_within(result, bounds)
+  claim search.is_within(result, bounds) and is_good(result, ranking, standard)
 
   found = points.find_where(point => standard.margin(point.cost) >= 0.0)
     else panic("the best point meets its own standard")
@@ -221,6 +264,8 @@ fn ridge_end(ranking: Ranking, bounds: Bounds, standard: Standard, points: [Fit]
     tolerance,
     at => standard.margin(search.best_in(Family(ranking, at), bounds.exponent).cost),
   )
+
+  if offset == points[found].offset { return points[found] }
   search.best_in(Family(ranking, offset), bounds.exponent)
 }
 
@@ -229,6 +274,8 @@ fn gentlest_in(family: Family, exponents: Range, standard: Standard, start: Fit)
   require exponents.has(start.exponent)
 
   claim exponents.has(result.exponent) and identical(result.offset, family.offset)
+  claim identical(result.cost, family.cost(result.exponent))
+  claim identical(result.exponent, start.exponent) or not (standard.margin(result.cost) < 0.0)
 
   lowest = search.fit_in(family, exponents.low)
   if standard.margin(lowest.cost) >= 0.0 { return lowest }
@@ -247,6 +294,8 @@ fn steepest_in(family: Family, exponents: Range, standard: Standard, start: Fit)
   require exponents.has(start.exponent)
 
   claim exponents.has(result.exponent) and identical(result.offset, family.offset)
+  claim identical(result.cost, family.cost(result.exponent))
+  claim identical(result.exponent, start.exponent) or not (standard.margin(result.cost) < 0.0)
 
   exponent = roots.crossing_above(
     start.exponent,

@@ -14,11 +14,13 @@ const max_steps = interpolation_steps + 48
 // `outside`, which may be in either order. Returns the last point that was still inside.
 pub fn crossing(inside: Sample, outside: Sample, tolerance: F64 = fine, f: fn(F64) -> F64) -> F64 {
   claim identical(result, inside.at) or is_between(result, inside.at, outside.at)
+  claim identical(result, inside.at) or f(result) >= 0.0
 
   min_width = (outside.at - inside.at).abs() * tolerance
   var near = inside, far = outside, was_inside: Bool? = none
   for step in 0..max_steps {
     invariant identical(near.at, inside.at) or is_between(near.at, inside.at, outside.at)
+    invariant identical(near.at, inside.at) or f(near.at) >= 0.0
     invariant identical(far.at, outside.at) or is_between(far.at, inside.at, outside.at)
 
     if near.value == 0.0 or (far.at - near.at).abs() <= min_width { break }
@@ -56,10 +58,12 @@ pub fn crossing_above(
   require 0.0 <= low <= high
 
   claim low <= result <= high
+  claim identical(result, low) or not (f(result) < 0.0)
 
   var inside = Sample { at: low, value: f(low) }
   while inside.value > 0.0 and inside.at < high {
     invariant low <= inside.at <= high
+    invariant identical(inside.at, low) or not (f(inside.at) < 0.0)
 
     at = min(first_guess.max_ignoring_nan(inside.at * 4.0), high)
     prove inside.at <= inside.at * 4.0
