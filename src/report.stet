@@ -4,12 +4,62 @@ import ./flatness { Reason, Verdict }
 import ./search { Fit }
 
 pub fn text(word_count: Size, verdict: Verdict, bounds: Bounds) -> Text {
+  // Every caller has to show that each pair is within the bounds that it passes here.
+  proved require match verdict {
+    :separated(fit) => search.is_within(fit, bounds)
+    :inseparable(_, :rivals(a, b)) => search.is_within(a, bounds) and search.is_within(b, bounds)
+    :inseparable(_, :too_few_words | :even_counts | :rivals_when_lifted) => true
+  }
+
+  // An estimate is shown with the flags that are due, and no others.
+  claim if verdict is :separated(fit) {
+    result
+      == "words: {word_count}\n"
+        + "exponent: "
+        + flagged(fit.exponent, bounds.exponent)
+        + "\noffset: "
+        + flagged(fit.offset, bounds.offset)
+        + "\nlog-likelihood: {log_likelihood(fit.cost)}\n{due_warning(fit, bounds)}"
+  }
+
+  // Any other report says that there's no answer, and has no lines for one.
+  claim if verdict is :inseparable(best_cost, reason) {
+    result
+      == "words: {word_count}\nbest log-likelihood: {log_likelihood(best_cost)}\n\n"
+        + "The exponent and the offset can't be separated, so no pair is the answer.\n"
+        + "{explanation(reason, bounds)}\n"
+  }
+
   body = match verdict {
     :separated(fit) => estimate(fit, bounds)
     :inseparable(best_cost, reason) => no_estimate(best_cost, reason, bounds)
   }
 
   "words: {word_count}\n{body}"
+}
+
+spec fn flagged(value: F64, range: Range) -> [u8] {
+  "{rounded(value, range)}{due_flag(value, range)}"
+}
+
+// The flags as the README gives them, worked out from the bounds alone.
+spec fn due_flag(value: F64, range: Range) -> Str {
+  if range.low == range.high { return " (fixed by its bounds)" }
+  if value == range.low { return " (on its lower bound)" }
+  if value == range.high { return " (on its upper bound)" }
+  ""
+}
+
+spec fn due_warning(fit: Fit, bounds: Bounds) -> Str {
+  if is_on_bound(fit.exponent, bounds.exponent) or is_on_bound(fit.offset, bounds.offset) {
+    "\nAn estimate is on a bound, so a better fit may lie beyond it.\n"
+  } else {
+    ""
+  }
+}
+
+spec fn is_on_bound(value: F64, range: Range) -> Bool {
+  range.low < range.high and (value == range.low or value == range.high)
 }
 
 fn no_estimate(best_cost: F64, reason: Reason, bounds: Bounds) -> Text {
@@ -23,6 +73,12 @@ fn no_estimate(best_cost: F64, reason: Reason, bounds: Bounds) -> Text {
 }
 
 fn explanation(reason: Reason, bounds: Bounds) -> Text {
+  claim if reason is :rivals(a, b) {
+    result
+      == "Quite different pairs fit about equally well, such as:\n"
+        + "  {rival(a, bounds)}\n  {rival(b, bounds)}"
+  }
+
   match reason {
     :too_few_words => "There are too few words. A fit needs one more than it has free parameters."
     :even_counts =>
@@ -38,6 +94,13 @@ fn explanation(reason: Reason, bounds: Bounds) -> Text {
 }
 
 fn rival(fit: Fit, bounds: Bounds) -> Text {
+  claim result
+    == "exponent "
+      + flagged(fit.exponent, bounds.exponent)
+      + ", offset "
+      + flagged(fit.offset, bounds.offset)
+      + ", log-likelihood {log_likelihood(fit.cost)}"
+
   exponent = parameter(fit.exponent, bounds.exponent)
   offset = parameter(fit.offset, bounds.offset)
   "exponent {exponent}, offset {offset}, log-likelihood {log_likelihood(fit.cost)}"
@@ -66,6 +129,8 @@ table flag(landing: Landing) -> Str {
 }
 
 fn parameter(value: F64, range: Range) -> Text {
+  claim result == flagged(value, range)
+
   "{rounded(value, range)}{flag(range.landing(value))}"
 }
 
