@@ -36,7 +36,42 @@ fn complain(exit_code: u8, message: Str) -> u8 {
   io.report(exit_code, "zipf-fit: {system.unquoted_line(message)}")
 }
 
+spec fn are_chosen(bounds: Bounds, options: Options) -> Bool {
+  bounds.exponent.low == options.min_exponent
+    and bounds.exponent.high == options.max_exponent
+    and bounds.offset.low == options.min_offset
+    and bounds.offset.high == options.max_offset
+}
+
+// The counts come from the user's file, and are read in the layout that they chose.
+claim before counts.parse(input, layout) {
+  any cli.read<Options>(_, _, _, _, _) returned options {
+    (layout == :count_first) == options.count_first
+      and any read_input(file) returned bytes { file == options.file and bytes == input }
+  }
+}
+
+// Those counts are judged within the bounds that the options give.
+claim before flatness.judge(ranking, bounds) {
+  (any counts.parse(_, _) returned parsed { identical(parsed, ranking) })
+    and any cli.read<Options>(_, _, _, _, _) returned options { are_chosen(bounds, options) }
+}
+
+// The report is of that verdict, and takes its flags from those same bounds.
+claim before report.text(word_count, verdict, bounds) {
+  any flatness.judge(ranking, judged_bounds) returned judged {
+    identical(judged, verdict)
+      and identical(judged_bounds, bounds)
+      and word_count == ranking.word_count()
+  }
+}
+
 fn main() -> u8 {
+  // A run that ends well has printed the report, and nothing else.
+  claim if result == 0 {
+    any report.text(_, _, _) returned output { io.printed() == output.bytes }
+  }
+
   options = cli.read<Options>("zipf-fit") catch e { return cli.report(e) }
   input = read_input(options.file) catch e { return complain(2, "{e}") }
   layout: counts.Layout = if options.count_first { :count_first } else { :word_first }
