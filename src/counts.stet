@@ -41,9 +41,18 @@ pub fn Ranking.condensed(self) -> Ranking {
 
 // Reads a line for each word, such as "the 120", or just "120". Blank lines are skipped.
 pub fn parse(input: [u8], layout: Layout) -> Ranking {
+  // Every line that isn't blank gets a rank.
+  claim if succeeds {
+    result.word_count()
+      == filled_lines((input.strip_prefix(byte_order_mark) else input).split('\n').remaining())
+  }
+
   body = input.strip_prefix(byte_order_mark) else input
   var tally = Tally {}, number = 0
   for line in body.split('\n') {
+    invariant tally.log_counts.size + filled_lines(_rest.remaining())
+      == filled_lines(body.split('\n').remaining())
+
     number += 1
     tally.add_line(line, layout) catch problem { fail InputError.bad_line(number, problem) }
   }
@@ -55,6 +64,10 @@ pub fn parse(input: [u8], layout: Layout) -> Ranking {
   Ranking(take tally.log_counts)
 }
 
+spec fn filled_lines(lines: [[u8]]) -> Int {
+  lines.count(line => line.words().remaining().size > 0)
+}
+
 const byte_order_mark: [u8] = [0xef, 0xbb, 0xbf]
 
 // The lines that have been read so far. `words` stays empty if they are bare counts.
@@ -62,6 +75,19 @@ type Tally { log_counts: List<F64> = [], words: Set<List<u8>> = Set() }
 
 // Lines with and without words can't be mixed, since "1984" could be a word that lost its count.
 fn Tally.add_line(edit self, line: [u8], layout: Layout) {
+  // A line adds its own count, and leaves the earlier ones alone.
+  claim if succeeds {
+    match line.words().remaining() {
+      [] => identical(@log_counts, old @log_counts)
+      [digits] => identical(@log_counts, old @log_counts + [log_of_count(digits)])
+      [first, second] => identical(
+        @log_counts,
+        old @log_counts + [log_of_count(if layout == :word_first { second } else { first })],
+      )
+      else => false
+    }
+  }
+
   match line.words().list() {
     [] => {}
     [digits] => {
