@@ -251,3 +251,13 @@ test "counts are even until equal probabilities are 1.920729 below their own sha
     is :inseparable(_, :even_counts)
   expect has_rivals(scaled([2.0, 1.0, 1.0], (1.92073 / gain_per_count).ln()))
 }
+
+test "a second peak is a rival if it's high enough, though the ridge dips in between" {
+  // The peaks are at offsets -0.2 and 48, and the second is 0.68 lower for these counts.
+  counts = [2000.0, 1171.0, 1171.0, 1171.0, 1171.0, 494.0]
+  bounds = bounded(offsets: (-0.9, 1000.0))
+  expect verdict(scaled(counts, 2.5.ln()), bounds) is :inseparable(_, :rivals(a, b))
+    and a.offset < 0.0
+    and b.offset > 40.0
+  expect is_separated(scaled(counts, 1000.0.ln()), bounds)
+}

@@ -1,5 +1,5 @@
 import ./helpers { SmallBounds, SmallCounts, bounded, curve_counts, floats, pairs_within }
-import ./helpers { plain_log_likelihood, ranked }
+import ./helpers { plain_best_exponent, plain_log_likelihood, ranked }
 
 fn best_fit(counts: [F64], bounds: Bounds) -> Fit { walk_ridge(ranked(counts), bounds).best }
 
@@ -50,4 +50,25 @@ test "a steep curve is recovered from counts that span thousands of digits" {
   ranking = Ranking(List.filled_by(6, at => 9000.0 - 4000.0 * (F64(at + 3) / 3.0).ln()))
   best = walk_ridge(ranking, bounded((0.0, 1e6), (2.0, 2.0))).best
   expect best.exponent.is_near(4000.0, 1e-7)
+}
+
+// One common word, four equal ones and a rare one often give the ridge two peaks.
+fn stepped(middle: F64, last: F64) -> List<F64> { [2000.0, middle, middle, middle, middle, last] }
+
+test "the higher of two peaks wins, whichever comes first" {
+  bounds = bounded(offsets: (-0.9, 1000.0))
+  expect best_fit(stepped(826.0, 95.0), bounds).offset.is_near(-0.418122, 1e-6)
+  expect best_fit(stepped(826.0, 30.0), bounds).exponent == 10.0
+}
+
+test "no point on a ridge with two peaks beats the best fit" (middle: u8, last: u8) {
+  counts = stepped(700.0 + 2.0 * F64(middle), 2.0 * F64(last))
+  bounds = bounded(offsets: (-0.9, 1000.0))
+  best = best_fit(counts, bounds)
+  log_likelihood = plain_log_likelihood(counts, best.exponent, best.offset)
+  for step in 0..=100 {
+    offset = 0.1 * 10_000.0.pow(F64(step) / 100.0) - 1.0
+    exponent = plain_best_exponent(counts, bounds.exponent, offset)
+    expect plain_log_likelihood(counts, exponent, offset) <= log_likelihood + 1e-6
+  }
 }
