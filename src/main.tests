@@ -1,5 +1,6 @@
 // These tests run the real main on a simulated machine.
 import server/scenarios { CommandResult, run_command, start_command }
+import ./helpers { SmallBounds, SmallCounts, floats, pairs_within, plain_log_likelihood }
 
 // Exactly 277200 / (rank + 2) ^ 1, out of order.
 const sample = "of 69300\nthe 92400\nand 55440\nto 46200\nin 34650\na 39600\n"
@@ -191,5 +192,52 @@ test "a reader that goes away ends the tool with 141" with scenarios {
     process = start_command("counts")
     process.close_output()
     expect process.wait_for_exit(1m) == 141
+  })
+}
+
+// Returns the number after a label, and the rest of its line.
+fn field(output: Str, label: Str) -> (F64, Text)? {
+  line = try output.lines().first_where(line => line.starts_with(label))
+  (number, flag) = line.trim_prefix(label).cut(' ')
+  (try number.to_float(), flag else "")
+}
+
+fn expect_flagged(value: F64, flag: Str, range: Range) {
+  expect range.low <= value <= range.high
+  expect flag == match (value == range.low, value == range.high) {
+    (true, true) => "(fixed by its bounds)"
+    (true, false) => "(on its lower bound)"
+    (false, true) => "(on its upper bound)"
+    (false, false) => ""
+  }
+}
+
+test "the printed numbers agree with the plain formula" (counts: SmallCounts, small: SmallBounds)
+    with scenarios {
+  // With a thousand times the text, many more of these get an estimate.
+  values = floats(counts).map(count => count * 1000.0)
+  bounds = small.bounds()
+  arguments = "--min-exponent {bounds.exponent.low} --max-exponent {bounds.exponent.high} "
+    + "--min-offset {bounds.offset.low} --max-offset {bounds.offset.high}"
+  with_tool(() => {
+    outcome = run_command(arguments, input: values.map(count => "{count}\n").join(""))
+    expect outcome.exit_code == 0 and outcome.stdout.starts_with("words: {counts.size}\n")
+
+    (best, _) = field(outcome.stdout, "log-likelihood: ")
+      else field(outcome.stdout, "best log-likelihood: ")
+      else panic("every report has a log-likelihood")
+    last_digit = 1e-4 + best.abs() * 1e-9
+    expect pairs_within(bounds)
+      .all(((s, q)) => plain_log_likelihood(values, s, q) <= best + last_digit)
+
+    if outcome.stdout.contains(no_answer) { return }
+    (exponent, exponent_flag) = field(outcome.stdout, "exponent: ") else panic("no exponent")
+    (offset, offset_flag) = field(outcome.stdout, "offset: ") else panic("no offset")
+    expect_flagged(exponent, exponent_flag, bounds.exponent)
+    expect_flagged(offset, offset_flag, bounds.offset)
+    expect outcome.stdout.contains("is on a bound") == outcome.stdout.contains("(on its ")
+
+    // Rounding the pair to six places moves its log-likelihood a little, too.
+    expect plain_log_likelihood(values, exponent, offset).is_near(best, last_digit + 1e-3)
   })
 }

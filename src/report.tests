@@ -31,3 +31,33 @@ test "extreme counts and bounds give a report of finite numbers" {
   output = text(ranking.word_count(), flatness.judge(ranking, bounds), bounds)
   expect not output.contains("NaN") and not output.contains("Infinity")
 }
+
+// A count of up to 5,000 digits, and a range whose ends are any floats that the options accept.
+type Zeros = Int where 0 <= it <= 5000
+type HugeCounts = List<(u8, Zeros)> where it.size <= 4
+type Magnitude = Int where -330 <= it <= 309
+
+fn range_above(floor: F64, a: Magnitude, b: Magnitude) -> Range {
+  ends = [a, b].map(power => min(floor + 10.0.pow(F64(power)), F64.max_value()))
+  Range { low: min(ends[0], ends[1]), high: max(ends[0], ends[1]) }
+}
+
+test "counts and bounds of any size give a report of finite numbers" (
+  others: HugeCounts,
+  first: Zeros,
+  exponents: (Magnitude, Magnitude),
+  offsets: (Magnitude, Magnitude),
+) {
+  input = ([(u8(1), first)] + others).map(((digits, zeros)) => "{digits}{"0".repeat(zeros)}")
+  ranking = counts.parse(input.join("\n"), :word_first)
+  bounds = Bounds {
+    exponent: range_above(0.0, exponents.0, exponents.1),
+    offset: range_above((-1.0).nextafter(0.0), offsets.0, offsets.1),
+  }
+
+  output = text(ranking.word_count(), flatness.judge(ranking, bounds), bounds)
+  expect not output.contains("NaN") and not output.contains("Infinity")
+
+  // The proofs about the best pair leave out a NaN, which could hide among the pairs that lost.
+  expect search.walk_ridge(ranking, bounds).points.all(point => not point.cost.is_nan())
+}
