@@ -26,6 +26,13 @@ test "a count may be larger than any integer or float" {
   expect ranking.log_total.is_near(25.0.ln() + F64(zeros) * 10.0.ln(), 1e-11)
 }
 
+test "a long count keeps as many digits as its logarithm can hold" {
+  expect parse("1234567890123456789012", :word_first).log_total
+    .is_near(1.234567890123456789012e21.ln(), 2e-14)
+}
+
+expect counts_in("The 1\nthe 2\nTHE 3") == [3.0, 2.0, 1.0]
+
 test "a count is digits alone" {
   count = each("-1", "+1", "1.5", "1e3", "1,000", "NaN", "many")
   expect counts_in("a 1\n\nb {count}") fails :bad_line(3, :bad_count)

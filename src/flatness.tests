@@ -46,6 +46,10 @@ test "each free parameter needs a word beyond the first" {
 test "rounding doesn't pass for evidence when counts are huge" {
   // These differ in the ninth digit, and what would tell the offsets apart is lost to rounding.
   expect not is_separated(curve_counts(10, 1e-9, 3.0, top: 1e40))
+
+  // With so small an exponent fixed, the offset only changes the last digits of a cost.
+  counts = curve_counts(each(3, 10, 30), 1e-6, 3.0, top: 1e40)
+  expect has_rivals(counts, bounded((1e-6, 1e-6), (0.0, 1000.0)))
 }
 
 test "narrow bounds on the offset don't hide a loose exponent" {

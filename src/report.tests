@@ -17,6 +17,8 @@ test "rounding never shows a value outside its bounds, or on one that it isn't o
 
 expect log_likelihood(1234.5.ln()) == "-1234.5000"
 expect log_likelihood(logs.of_zero) == "0.0000"
+expect log_likelihood(9.99e8.ln()) == "-999000000.0000"
+expect log_likelihood(1.001e9.ln()) == "-1.001000000e9"
 expect log_likelihood(2.5e12.ln()) == "-2.500000000e12"
 expect log_likelihood(9.99999999999e12.ln()) == "-1.000000000e13"
 expect log_likelihood(2.5.ln() + 4000.0 * 10.0.ln()) == "-2.500000000e4000"

@@ -40,6 +40,12 @@ test "a best fit that's exactly on a bound lands on it" {
   expect best_fit(counts, bounded((0.0, 1.0), (-0.5, 5.0))).exponent == 1.0
 }
 
+test "an offset that's a hair inside a bound lands on it" {
+  counts = curve_counts(each(5, 20, 50, 300), 1.0, 2.0, top: 1e6)
+  expect best_fit(counts, bounded(offsets: (0.0, 2.0 + 2e-9))).offset == 2.0 + 2e-9
+  expect best_fit(counts, bounded(offsets: (2.0 - 2e-9, 9.0))).offset == 2.0 - 2e-9
+}
+
 test "the widest bounds give the same answer" {
   widest = bounded((0.0, F64.max_value()), ((-1.0).nextafter(0.0), F64.max_value()))
   best = best_fit(curve_counts(10, 1.1, 2.7, top: 1e6), widest)
