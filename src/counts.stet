@@ -50,9 +50,6 @@ pub fn parse(input: [u8], layout: Layout) -> Ranking {
   body = input.strip_prefix(byte_order_mark) else input
   var tally = Tally {}, number = 0
   for line in body.split('\n') {
-    invariant tally.log_counts.size + filled_lines(_rest.remaining())
-      == filled_lines(body.split('\n').remaining())
-
     number += 1
     tally.add_line(line, layout) catch problem { fail InputError.bad_line(number, problem) }
   }

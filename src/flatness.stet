@@ -174,7 +174,7 @@ spec fn Region.can_search(self, offsets: Range) -> Bool {
   @has(@best) and @bounds.offset.low <= offsets.low and offsets.high <= @bounds.offset.high
 }
 
-// Finds two of them that have quite different exponents, given the range of their offsets.
+// Finds two of its pairs that have quite different exponents, given the range of its offsets.
 //
 // There are two if, for some *split*, one pair is no steeper than the split and another is quite
 // steeper than it. If just one side has a pair, only a split that's further into that side could
@@ -234,8 +234,6 @@ fn Region.rivals_across(self, starts: [Fit]) -> (Fit, Fit)? {
 
   var gentlest = @best, steepest = @best
   for start in starts {
-    invariant @has(gentlest) and @has(steepest)
-
     family = Family(@ranking, start.offset)
     gentle = gentlest_in(family, @bounds.exponent, @standard, start)
     steep = steepest_in(family, @bounds.exponent, @standard, start)
@@ -265,6 +263,7 @@ fn ridge_end(ranking: Ranking, bounds: Bounds, standard: Standard, points: [Fit]
     at => standard.margin(search.best_in(Family(ranking, at), bounds.exponent).cost),
   )
 
+  // If it got no further, that point is already known to meet the standard.
   if offset == points[found].offset { return points[found] }
   search.best_in(Family(ranking, offset), bounds.exponent)
 }

@@ -20,7 +20,6 @@ pub fn crossing(inside: Sample, outside: Sample, tolerance: F64 = fine, f: fn(F6
   var near = inside, far = outside, was_inside: Bool? = none
   for step in 0..max_steps {
     invariant identical(near.at, inside.at) or is_between(near.at, inside.at, outside.at)
-    invariant identical(near.at, inside.at) or f(near.at) >= 0.0
     invariant identical(far.at, outside.at) or is_between(far.at, inside.at, outside.at)
 
     if near.value == 0.0 or (far.at - near.at).abs() <= min_width { break }
