@@ -72,6 +72,11 @@ fn main() -> u8 {
     any report.text(_, _, _) returned output { io.printed() == output.bytes }
   }
 
+  // Any other run was refused its options, its file or its counts, or couldn't write.
+  claim if result != 0 {
+    cli.read failed or read_input failed or counts.parse failed or io.with_stdout failed
+  }
+
   options = cli.read<Options>("zipf-fit") catch e { return cli.report(e) }
   input = read_input(options.file) catch e { return complain(2, "{e}") }
   layout: counts.Layout = if options.count_first { :count_first } else { :word_first }
