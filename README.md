@@ -50,15 +50,20 @@ It exits with 0 for either kind of report, 1 for bad counts, 2 for bad options o
 The test treats the words of the text as independent draws, and their ranks as known. It doesn't say whether the curve suits the counts.
 
 ## What's proved, and what's tested
-Proved, for every input:
-- The search's estimate, and any rival pair, is within the bounds that the search is given.
-- Lifting raises each upper bound to 1,000,000,000 if it's lower, and changes nothing else.
-- With neither parameter fixed, there's an estimate only if the search with lifted bounds found no rival pairs. Lifting withholds one only if that search found some, and neither is fixed. That the search finds the right pairs is only tested.
-- A value is classed as on its lower or upper bound exactly when it is. Rounding it for the report never moves it onto a bound, off one or past one.
-- Ranking keeps every count that it's given, and puts them in order from most to least, provided that none is a NaN.
+Proved, for every run that doesn't panic or go on forever:
+- **From the options to the output.** The counts that were read are judged within exactly the bounds that the options give. A run that reads them and exits with 0 has printed the report of that verdict, and nothing else. A run exits with another code only if its options, its file or its counts were refused, or it couldn't write.
+- **Ranking.** There's one rank for each line that isn't blank. Ranking keeps every count that it's given, and puts them in order from most to least, provided that none is a NaN.
+- **The estimate** is the search's best pair, and the log-likelihood is worked out for that pair, before it's rounded. The search tries both of the offset's bounds, and keeps the best of the pairs that it steps on or climbs to, provided that no log-likelihood is a NaN.
+- **The verdict.** There's an estimate only if the search found no rival pairs within your bounds, whether or not a parameter is fixed, and there are more words than free parameters. With neither fixed, the search with lifted bounds found none either, and the counts weren't judged to be even. An estimate is withheld only for one of those reasons, and the verdict names one that holds.
+- **Lifting** raises each upper bound to 1,000,000,000 if it's lower, and changes nothing else.
+- **Bounds and flags.** Every pair that's shown is within your bounds. A value is printed as on its lower bound, on its upper bound or fixed exactly when it is, and rounding never moves it onto a bound, off one or past one. An estimate has the closing warning exactly when a parameter that isn't fixed is on a bound.
 
-Only tested:
-- Reading the counts and the options, and the report's wording, including the flags.
-- That the pair is the most likely one, that its log-likelihood is right, and the verdict on flatness. These are compared with the plain formula on generated counts and bounds, and with curves whose parameters are known.
-- That the weighted points give the same sums and the same verdict as the ranks that they replace.
-- That nothing overflows or underflows, with counts of thousands of digits and bounds up to the largest float.
+Checked on every call, and proved to be:
+- Two rivals that are shown are quite different, by the factors above, and the likelihood-ratio test rejects neither.
+
+The proofs stop at the arithmetic. They take the program's own log-likelihood, its limit of 1.92 and its test for even counts as given, and don't say that a search finds all that there is. So these are only tested:
+- That the log-likelihood is right, and that no pair within the bounds is more likely, even if there are two peaks. These are compared with the plain formula on generated counts and bounds, and with curves whose parameters are known.
+- That no rivals are missed. Generated counts are scaled to the point where they gain an estimate, and both sides of it are compared with the plain formula. Other tests sit on the edges of 2, 0.25, 4 and 1.92.
+- That the weighted points give the same sums and the same verdict as the ranks that they replace, and keep lifting cheap.
+- That nothing overflows, underflows or gives a NaN, with counts of thousands of digits and bounds up to the largest float.
+- Turning text into counts and options, the digits that are printed, moving an estimate onto a bound that it's very near, the wording of the reasons that show no pair, and which failure gets which exit code.
