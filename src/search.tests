@@ -78,3 +78,15 @@ test "no point on a ridge with two peaks beats the best fit" (middle: u8, last: 
     expect plain_log_likelihood(counts, exponent, offset) <= log_likelihood + 1e-6
   }
 }
+
+test "a peak is found though the ridge dips right beside it" {
+  counts = stepped(920.0, 140.0)
+  best = best_fit(counts, bounded(exponents: (0.0, 1.4)))
+  expect best.exponent == 1.4 and best.offset.is_near(2.06, 0.02)
+}
+
+test "a peak is found though the ridge rises again to the offset's bound" {
+  counts = [2000.0] + List.filled(8, 800.0) + [50.0, 50.0]
+  best = best_fit(counts, bounded((1.0, 10.0), (0.0, 3.0)))
+  expect best.exponent == 1.0 and best.offset.is_near(1.99, 0.01)
+}
