@@ -1,5 +1,7 @@
+import random
 import ./helpers { SmallBounds, SmallCounts, bounded, curve_counts, floats, pairs_within }
-import ./helpers { plain_best_exponent, plain_log_likelihood, ranked }
+import ./helpers { last_passing, plain_best_exponent, plain_log_likelihood, ranked }
+import ./helpers { scaled_log_likelihood }
 
 fn best_fit(counts: [F64], bounds: Bounds) -> Fit { walk_ridge(ranked(counts), bounds).best }
 
@@ -67,16 +69,23 @@ test "the higher of two peaks wins, whichever comes first" {
   expect best_fit(stepped(826.0, 30.0), bounds).exponent == 10.0
 }
 
-test "no point on a ridge with two peaks beats the best fit" (middle: u8, last: u8) {
-  counts = stepped(700.0 + 2.0 * F64(middle), 2.0 * F64(last))
-  bounds = bounded(offsets: (-0.9, 1000.0))
+fn plain_height(counts: [F64], exponents: Range, offset: F64) -> F64 {
+  scaled_log_likelihood(counts, plain_best_exponent(counts, exponents, offset), offset)
+}
+
+fn expect_best_on_ridge(counts: [F64], bounds: Bounds) {
   best = best_fit(counts, bounds)
   log_likelihood = plain_log_likelihood(counts, best.exponent, best.offset)
+  growth = (1.0 + bounds.offset.high) / (1.0 + bounds.offset.low)
   for step in 0..=100 {
-    offset = 0.1 * 10_000.0.pow(F64(step) / 100.0) - 1.0
-    exponent = plain_best_exponent(counts, bounds.exponent, offset)
-    expect plain_log_likelihood(counts, exponent, offset) <= log_likelihood + 1e-6
+    offset = (1.0 + bounds.offset.low) * growth.pow(F64(step) / 100.0) - 1.0
+    expect plain_height(counts, bounds.exponent, offset) <= log_likelihood + 1e-6
   }
+}
+
+test "no point on a ridge with two peaks beats the best fit" (middle: u8, last: u8) {
+  counts = stepped(700.0 + 2.0 * F64(middle), 2.0 * F64(last))
+  expect_best_on_ridge(counts, bounded(offsets: (-0.9, 1000.0)))
 }
 
 test "a peak is found though the ridge dips right beside it" {
@@ -89,4 +98,32 @@ test "a peak is found though the ridge rises again to the offset's bound" {
   counts = [2000.0] + List.filled(8, 800.0) + [50.0, 50.0]
   best = best_fit(counts, bounded((1.0, 10.0), (0.0, 3.0)))
   expect best.exponent == 1.0 and best.offset.is_near(1.99, 0.01)
+}
+
+// Counts like `stepped`'s, whose last is chosen to make the ridge level at an offset, if any can.
+// That's often the bottom of a dip, and otherwise a peak that has a dip near it.
+fn level_at(offset: F64, middle: F64, run: Size) -> List<F64> {
+  front = [2000.0] + List.filled(run, middle)
+  exponents = bounded().exponent
+  last = last_passing(0.0, middle, count => {
+    plain_height(front + [count], exponents, offset + 1e-3)
+      > plain_height(front + [count], exponents, offset - 1e-3)
+  })
+
+  front + [last]
+}
+
+test "no point beats the best fit, however near a dip the bounds are" (seed: u32) {
+  var rng = random.new(seed)
+  offset = 20.0.pow(rng.float()) / 2.0 - 1.0
+  counts = level_at(offset, 700.0 + 700.0 * rng.float(), 3 + rng.below(8))
+  exponent = plain_best_exponent(counts, bounded().exponent, offset)
+
+  // Each bound is from 1% to a factor of 11 away.
+  for _ in 0..4 {
+    room = List.filled_by(4, _ => 1.0 + 1000.0.pow(rng.float()) / 100.0)
+    exponents = (exponent / room[0], exponent * room[1])
+    offsets = ((1.0 + offset) / room[2] - 1.0, (1.0 + offset) * room[3] - 1.0)
+    expect_best_on_ridge(counts, bounded(exponents, offsets))
+  }
 }
