@@ -2,7 +2,8 @@
 //
 // At each offset there's one best exponent, since the log-likelihood is concave in it. Those pairs
 // form a *ridge*, which isn't known to have just one peak. So the search walks the whole ridge in
-// small steps, and climbs every peak that it passes.
+// small steps, and climbs every peak that it passes. It takes smaller steps where there's a dip
+// close to a summit, since a step that crosses both a dip and a peak shows neither.
 import ./bounds { Bounds, Range }
 import ./counts { Ranking }
 import ./likelihood { Family }
@@ -12,7 +13,8 @@ import ./roots { Sample }
 pub data Fit { exponent: F64, offset: F64, cost: F64 }
 
 // `points` are in order of offset. They include both ends of its range, and every peak.
-pub data Ridge { points: List<Fit>, best: Fit }
+// `summits` are those where the ridge can rise no further: the peaks, and any end that it rises to.
+pub data Ridge { points: List<Fit>, summits: List<Fit>, best: Fit }
 
 // From one step of the walk to the next, 1 + offset grows by at most this factor.
 const offset_step = 1.5
@@ -39,8 +41,21 @@ pub fn walk_ridge(ranking: Ranking, bounds: Bounds) -> Ridge {
     every point in result.points { result.best.cost <= point.cost }
   }
 
-  var points = List<Fit>(), rising: Sample? = none
-  grid = offset_grid(bounds.offset)
+  walk(ranking, bounds, offset_grid(bounds.offset, offsets_near_dips(ranking.condensed(), bounds)))
+}
+
+fn walk(ranking: Ranking, bounds: Bounds, grid: [F64]) -> Ridge {
+  proved require grid.size > 0 and every offset in grid { bounds.offset.has(offset) }
+
+  claim is_within(result.best, bounds) and has_own_cost(result.best, ranking)
+  claim every point in result.points { is_within(point, bounds) and has_own_cost(point, ranking) }
+  claim result.points.first() is some(point) and point.offset == grid[0]
+  claim result.points.last() is some(point) and point.offset == grid[grid.size - 1]
+  claim if every point in result.points { not point.cost.is_nan() } {
+    every point in result.points { result.best.cost <= point.cost }
+  }
+
+  var points = List<Fit>(), summits = List<Fit>(), rising: Sample? = none
   for at, offset in grid {
     invariant if at == 0 {
       points.is_empty() and rising is none
@@ -55,13 +70,48 @@ pub fn walk_ridge(ranking: Ranking, bounds: Bounds) -> Ridge {
 
     (fit, slope) = ridge_point(ranking, bounds.exponent, offset)
     here = Sample { at: offset, value: slope }
-    if slope < 0.0 and rising is some(before) { points.push(peak(ranking, bounds, before, here)) }
+    if slope < 0.0 and rising is some(before) {
+      top = peak(ranking, bounds, before, here)
+      points.push(top)
+      summits.push(top)
+    }
+
     points.push(fit)
+    if not can_climb(here, bounds.offset) { summits.push(fit) }
     rising = if slope > 0.0 { here } else { none }
   }
 
   best = points.min_by(point => point.cost) else panic("the grid is never empty")
-  Ridge { points, best }
+  Ridge { points, summits, best }
+}
+
+fn can_climb(slope: Sample, offsets: Range) -> Bool {
+  (slope.value > 0.0 and slope.at < offsets.high) or (slope.value < 0.0 and slope.at > offsets.low)
+}
+
+// Rounding alone can give the ridge a slope of up to this.
+const slope_error = 1e-12
+
+// Scouts the ridge, and returns the offsets around each summit that has a dip near it.
+fn offsets_near_dips(ranking: Ranking, bounds: Bounds) -> List<F64> {
+  walk(ranking, bounds, offset_grid(bounds.offset, [])).summits.flat_map(summit => {
+    nearby = offsets_around(summit.offset).filter(offset => bounds.offset.has(offset))
+    rises_again = nearby.any(offset => {
+      (_, slope) = ridge_point(ranking, bounds.exponent, offset)
+      slope * (offset - summit.offset).sign() > slope_error
+    })
+
+    if rises_again { nearby } else { [] }
+  })
+}
+
+// Returns offsets on both sides, at distances in ln(1 + offset) from 1 down to about a thousandth.
+//
+// Past a dip, the ridge needs at least about half as far again to regain a summit's height. So
+// distances that differ by less than that can't step over the rise to a higher peak.
+fn offsets_around(offset: F64) -> List<F64> {
+  distances = List.filled_by(21, at => 1.4.powi(-at))
+  (distances + distances.map(distance => -distance)).map(shift => (offset.log1p() + shift).expm1())
 }
 
 // Returns the best fit that has this family's offset.
@@ -94,18 +144,19 @@ fn peak(ranking: Ranking, bounds: Bounds, rising: Sample, falling: Sample) -> Fi
   best_in(Family(ranking, bounds.offset.snap(offset)), bounds.exponent)
 }
 
-// Returns both bounds, and offsets between them that are evenly spaced in ln(1 + offset).
-fn offset_grid(offsets: Range) -> List<F64> {
+// Returns both bounds, and between them `extra` and offsets evenly spaced in ln(1 + offset).
+fn offset_grid(offsets: Range, extra: [F64]) -> List<F64> {
   claim every offset in result { offsets.has(offset) }
   claim result.size > 0 and result[0] == offsets.low and result[result.size - 1] == offsets.high
 
   start = offsets.low.log1p()
   span = offsets.high.log1p() - start
   steps = (span / offset_step.ln()).ceil().to_int() else panic("the bounds are finite")
+  var inner = copy extra
+  for step in 1..steps { inner.push((start + span * F64(step) / F64(steps)).expm1()) }
 
   var grid: List<F64> = [offsets.low]
-  for step in 1..steps {
-    offset = (start + span * F64(step) / F64(steps)).expm1()
+  for offset in inner.sorted() {
     if offsets.low < offset < offsets.high { grid.push(offset) }
   }
 
