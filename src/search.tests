@@ -127,3 +127,13 @@ test "no point beats the best fit, however near a dip the bounds are" (seed: u32
     expect_best_on_ridge(counts, bounded(exponents, offsets))
   }
 }
+
+test "a bound that's near the peak doesn't take its place" {
+  counts = [92400.0, 69300.0, 55440.0, 46200.0, 39600.0, 34650.0]  // 277200 / (rank + 2)
+  expect best_fit(counts, bounded(offsets: (1.999999, 1000.0))).offset.is_near(2.0, 1e-9)
+}
+
+test "a step of the walk that's near the peak doesn't take its place" {
+  counts = curve_counts(4, 0.0053, 31.5, top: 1e18)
+  expect best_fit(counts, bounded()).offset.is_near(31.5, 1e-6)
+}
