@@ -137,3 +137,14 @@ test "a step of the walk that's near the peak doesn't take its place" {
   counts = curve_counts(4, 0.0053, 31.5, top: 1e18)
   expect best_fit(counts, bounded()).offset.is_near(31.5, 1e-6)
 }
+
+test "a curve's parameters come back to six places, however near the bounds are" (seed: u32) {
+  var rng = random.new(seed)
+  exponent = 1000.0.pow(rng.float()) / 100.0
+  offset = 40.0.pow(rng.float()) / 2.0 - 1.0
+  counts = curve_counts(4 + rng.below(30), exponent, offset, top: 10.0.pow(300.0 * rng.float()))
+  for gap in [1e-6, 1e-5, 1e-3, 0.1] {
+    best = best_fit(counts, bounded(offsets: (offset - gap, offset + gap)))
+    expect best.exponent.is_near(exponent, 5e-7) and best.offset.is_near(offset, 5e-7)
+  }
+}
