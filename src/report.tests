@@ -61,5 +61,11 @@ test "counts and bounds of any size give a report of finite numbers" (
   expect not output.contains("NaN") and not output.contains("Infinity")
 
   // The proofs about the best pair leave out a NaN, which could hide among the pairs that lost.
-  expect search.walk_ridge(ranking, bounds).points.all(point => not point.cost.is_nan())
+  ridge = search.walk_ridge(ranking, bounds)
+  expect ridge.points.all(point => not point.cost.is_nan())
+
+  // They also leave out the points that aren't summits, which may only win by rounding. The 1000
+  // allows for the logarithms of the parameters.
+  rounding = 1e-14 * (1000.0 + max(ranking.log_total, ridge.best.cost.abs()))
+  expect ridge.points.all(point => point.cost >= ridge.best.cost - rounding)
 }

@@ -34,11 +34,11 @@ pub fn walk_ridge(ranking: Ranking, bounds: Bounds) -> Ridge {
   claim is_within(result.best, bounds) and has_own_cost(result.best, ranking)
   claim every point in result.points { is_within(point, bounds) and has_own_cost(point, ranking) }
 
-  // It tries both of the offset's bounds, and keeps the best of all that it tries.
+  // It tries both of the offset's bounds, and keeps the best summit that it finds.
   claim result.points.first() is some(point) and point.offset == bounds.offset.low
   claim result.points.last() is some(point) and point.offset == bounds.offset.high
-  claim if every point in result.points { not point.cost.is_nan() } {
-    every point in result.points { result.best.cost <= point.cost }
+  claim if every summit in result.summits { not summit.cost.is_nan() } {
+    every summit in result.summits { result.best.cost <= summit.cost }
   }
 
   walk(ranking, bounds, offset_grid(bounds.offset, offsets_near_dips(ranking.condensed(), bounds)))
@@ -51,8 +51,8 @@ fn walk(ranking: Ranking, bounds: Bounds, grid: [F64]) -> Ridge {
   claim every point in result.points { is_within(point, bounds) and has_own_cost(point, ranking) }
   claim result.points.first() is some(point) and point.offset == grid[0]
   claim result.points.last() is some(point) and point.offset == grid[grid.size - 1]
-  claim if every point in result.points { not point.cost.is_nan() } {
-    every point in result.points { result.best.cost <= point.cost }
+  claim if every summit in result.summits { not summit.cost.is_nan() } {
+    every summit in result.summits { result.best.cost <= summit.cost }
   }
 
   var points = List<Fit>(), summits = List<Fit>(), rising: Sample? = none
@@ -66,6 +66,7 @@ fn walk(ranking: Ranking, bounds: Bounds, grid: [F64]) -> Ridge {
     }
 
     invariant every point in points { is_within(point, bounds) and has_own_cost(point, ranking) }
+    invariant every point in summits { is_within(point, bounds) and has_own_cost(point, ranking) }
     invariant if rising is some(sample) { bounds.offset.has(sample.at) }
 
     (fit, slope) = ridge_point(ranking, bounds.exponent, offset)
@@ -81,7 +82,8 @@ fn walk(ranking: Ranking, bounds: Bounds, grid: [F64]) -> Ridge {
     rising = if slope > 0.0 { here } else { none }
   }
 
-  best = points.min_by(point => point.cost) else panic("the grid is never empty")
+  // Only summits compete, since rounding can give a point that's near a peak the lower cost.
+  best = summits.min_by(summit => summit.cost) else panic("a ridge has to stop rising somewhere")
   Ridge { points, summits, best }
 }
 
