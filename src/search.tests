@@ -148,3 +148,7 @@ test "a curve's parameters come back to six places, however near the bounds are"
     expect best.exponent.is_near(exponent, 5e-7) and best.offset.is_near(offset, 5e-7)
   }
 }
+
+test "with every count on one word, the steepest exponent wins, even near the largest float" {
+  expect best_fit([7.0, 0.0], bounded((1e308, 1.7e308), (-0.9, -0.9))).exponent == 1.7e308
+}
