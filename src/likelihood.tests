@@ -56,3 +56,15 @@ test "the lowest possible cost is that of the words' own shares" {
   expected = -3.0 * 0.75.ln() - 0.25.ln()
   expect lowest_possible_cost(ranked([3.0, 1.0, 0.0])).exp().is_near(expected, 1e-12)
 }
+
+test "the exponent's slope keeps its sign up to the largest float" (
+  counts: SmallCounts,
+  shift: u8,
+) {
+  ranking = ranked(floats(counts) + [0.0])
+  family = Family(ranking, 2.0.pow(F64(shift) / 4.0 - 50.0) - 1.0)
+  slope = family.exponent_slope(each(1e10, 1e300, 1e307, F64.max_value()))
+
+  // These curves are too steep for any counts, unless one word has them all.
+  if counts.count(count => count > 0) == 1 { expect slope > 0.0 } else { expect slope < 0.0 }
+}
