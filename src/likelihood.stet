@@ -35,6 +35,9 @@ pub fn Family.cost(self, exponent: F64) -> F64 {
 // Returns a number that's positive if a higher exponent would fit better, and negative if a lower
 // one would. It only falls as the exponent rises, since the log-likelihood is concave in it.
 pub fn Family.exponent_slope(self, exponent: F64) -> F64 {
+  // If one word has every count, steeper is always better, even once the tail's weight is too small
+  // for its logarithm to hold.
+  if @log_observed_distance == logs.of_zero { return F64.infinity() }
   logs.ratio(@log_expected_mean(exponent, @log_distances), @log_observed_distance)
 }
 
