@@ -34,6 +34,15 @@ test "counts too large for a float give the same pair" with scenarios {
   })
 }
 
+test "an offset near -1 is printed with enough places to give its curve" with scenarios {
+  // These are 1.4e15 / (rank - 0.9999986), to the nearest whole number.
+  input = "1000000000000000000000\n1399998040002744\n699999510000343\n466666448888991\n"
+  with_tool(() => {
+    output = run_command("--min-offset -0.99999999", input: input).stdout
+    expect output.starts_with("words: 4\nexponent: 1\noffset: -0.9999986\n")
+  })
+}
+
 test "an estimate on a bound is flagged" with scenarios {
   with_tool(() => {
     expect run_command("counts --min-exponent 2 --min-offset -0.5 --max-offset 1") == printed([
