@@ -15,6 +15,12 @@ test "rounding never shows a value outside its bounds, or on one that it isn't o
   expect parameter(1.9999999, range) == "1.9999999"
 }
 
+test "rounding keeps six digits of 1 + the offset, however small that is" (digits: u16) {
+  offset = F64(Int(digits) + 7).sqrt() * 0.1.powi(each(0..=16)) - 1.0
+  shown = rounded(offset, Range { low: (-1.0).nextafter(0.0), high: 1000.0 })
+  expect ((1.0 + shown) / (1.0 + offset)).is_near(1.0, 6e-6)
+}
+
 expect log_likelihood(1234.5.ln()) == "-1234.5000"
 expect log_likelihood(logs.of_zero) == "0.0000"
 expect log_likelihood(9.99e8.ln()) == "-999000000.0000"
