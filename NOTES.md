@@ -20,4 +20,4 @@ None.
 - Either every line has a word or none has, and at least one count is above 0.
 - A parameter whose bounds are equal is marked as fixed, and not as on a bound.
 - An estimate within 1e-9 × (1 + bound) of a bound is moved onto it, and flagged.
-- Parameters are rounded to six places, unless they're on a bound or rounding would put them on or past one. A log-likelihood has four places, or ten significant digits from a billion up.
+- Parameters are rounded to six places, unless they're on a bound or rounding would put them on or past one. An offset below -0.9 gets more places, to keep six significant digits of 1 + offset. A log-likelihood has four places, or ten significant digits from a billion up.

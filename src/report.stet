@@ -134,7 +134,7 @@ fn parameter(value: F64, range: Range) -> Text {
   "{rounded(value, range)}{flag(range.landing(value))}"
 }
 
-// Rounds to six places, unless that would show a bound inexactly, or move a value onto or past one.
+// Rounds a value, unless that would show a bound inexactly, or move the value onto or past one.
 fn rounded(value: F64, range: Range) -> F64 {
   require range.has(value)
 
@@ -142,8 +142,19 @@ fn rounded(value: F64, range: Range) -> F64 {
   claim (result == range.low) == (value == range.low)
   claim (result == range.high) == (value == range.high)
 
-  short = value.round_to(6) + 0.0  // Adding 0 turns -0 into 0.
+  short = shortened(value)
   if range.low < value < range.high and range.low < short < range.high { short } else { value }
+}
+
+// Keeps six places, or more for an offset near -1, whose curve needs six digits of 1 + offset.
+fn shortened(value: F64) -> F64 {
+  for places in 6..=15 {
+    if 1.0 + value >= 0.1.powi(places - 5) {
+      return value.round_to(places) + 0.0  // Adding 0 turns -0 into 0.
+    }
+  }
+
+  value
 }
 
 // Prints -e^cost. A large one is worked out from its logarithm, since it may not fit in a float.
