@@ -1,7 +1,9 @@
 # Notes
 
 ## Open questions about the spec
-None.
+1. Should the offset's lower bound be lifted too? Today it's kept, as you asked, so it can hide flat counts. 105000 and twenty counts of 100000 get exponent 0.008033 and offset 0 (on its lower bound), but can't be separated with `--min-offset -0.999999`. The alternative is to judge with that bound near -1 as well.
+2. Should counts get an estimate if their best pair is still on an upper bound once that's lifted? Today they do, if no rival is within 1.92 of it. The counts 1100000, 1099999, … 1000001 are within a tenth of each other, and get exponent 0.02763 and offset 1000 (on its upper bound). The alternative is to say that such counts can't be separated.
+3. With one parameter fixed and the other loose, should the report still say that the two "can't be separated"? Today it does. The alternative is to say that the counts don't settle the free one.
 
 ## Rules that must always hold
 1. Every word I list is ranked, from most to least common, whatever order I give them in.

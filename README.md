@@ -32,10 +32,10 @@ Each line is a word and its count with spaces or tabs between, or just a count. 
 
 An estimate that lands on a bound is flagged. To fix a parameter, give it equal bounds. The log-likelihood is the sum of count × ln(probability), without the multinomial coefficient.
 
-It exits with 0 for either kind of report, 1 for bad counts, 2 for bad options or a file that can't be read, and 3 if the output can't be written. A million different words take about 10 seconds.
+It exits with 0 for either kind of report, 1 for bad counts, 2 for bad options or a file that can't be read, and 3 if the output can't be written, or 141 if that's because a pipe was closed. A million different words take about 10 seconds.
 
 ## How it decides
-**The search.** Each offset has one best exponent, which is found as the root of the likelihood's slope. The search steps through the offsets, by at most a factor of 1.5 in 1 + offset, and climbs every peak that it passes. Sums are done in logarithms, scaled by the largest term. The search with lifted bounds, below, replaces each long run of ranks with twenty weighted points that give the same sums apart from rounding, so it adds little time.
+**The search.** Each offset has one best exponent, which is found as the root of the likelihood's slope. The search steps through the offsets, by at most a factor of 1.5 in 1 + offset, and climbs every peak that it passes. The answer is the best *summit*, which is a peak or a bound that the likelihood rises to. A step can cross a dip and a peak together, so the search looks for a dip on both sides of each summit, and takes smaller steps if there is one. It can still miss a peak whose 1 + offset is within about a thousandth of a summit's. Sums are done in logarithms, scaled by the largest term. The look for dips and the search with lifted bounds, below, replace each long run of ranks with twenty weighted points that give the same sums apart from rounding, so they add little time.
 
 **Flatness.** A pair fits *about equally well* if its log-likelihood is within 1.92 of the best, which is the usual 95% likelihood-ratio limit. That is widened by the rounding error, which only matters for huge counts. There's no estimate if any of these holds:
 - Two such pairs within the bounds are *quite different*: one's exponent is at least twice the other's and 0.25 higher, or its 1 + offset is at least four times the other's. It finds the lowest and highest such offsets, and then searches all the offsets between them for quite different exponents. It finds those limits to about a millionth, so it can miss pairs that pass the test by less than that.
@@ -53,17 +53,17 @@ The test treats the words of the text as independent draws, and their ranks as k
 Proved, for every run that doesn't panic or go on forever:
 - **From the options to the output.** The counts that were read are judged within exactly the bounds that the options give. A run that reads them and exits with 0 has printed the report of that verdict, and nothing else. A run exits with another code only if its options, its file or its counts were refused, or it couldn't write.
 - **Ranking.** There's one rank for each line that isn't blank. Ranking keeps every count that it's given, and puts them in order from most to least, provided that none is a NaN.
-- **The estimate** is the search's best pair, and the log-likelihood is worked out for that pair, before it's rounded. The search tries both of the offset's bounds, and keeps the best of the pairs that it steps on or climbs to, provided that no log-likelihood is a NaN.
+- **The estimate** is the search's best pair, and the log-likelihood is worked out for that pair, before it's rounded. The search tries both of the offset's bounds, and none of the summits that it lists is better than its answer, provided that no log-likelihood is a NaN.
 - **The verdict.** There's an estimate only if the search found no rival pairs within your bounds, whether or not a parameter is fixed, and there are more words than free parameters. With neither fixed, the search with lifted bounds found none either, and the counts weren't judged to be even. An estimate is withheld only for one of those reasons, and the verdict names one that holds.
 - **Lifting** raises each upper bound to 1,000,000,000 if it's lower, and changes nothing else.
 - **Bounds and flags.** Every pair that's shown is within your bounds. A value is printed as on its lower bound, on its upper bound or fixed exactly when it is, and rounding never moves it onto a bound, off one or past one. An estimate has the closing warning exactly when a parameter that isn't fixed is on a bound.
 
 Checked on every call, and proved to be:
-- Two rivals that are shown are quite different, by the factors above, and the likelihood-ratio test rejects neither.
+- Before they're rounded, two rivals that are shown are quite different, by the factors above, and the likelihood-ratio test rejects neither.
 
 The proofs stop at the arithmetic. They take the program's own log-likelihood, its limit of 1.92 and its test for even counts as given, and don't say that a search finds all that there is. So these are only tested:
-- That the log-likelihood is right, and that no pair within the bounds is more likely, even if there are two peaks. These are compared with the plain formula on generated counts and bounds, and with curves whose parameters are known.
+- That the log-likelihood is right, and that no pair within the bounds is more likely, even if there are two peaks, or a bound is close to a peak or a dip. These are compared with the plain formula on generated counts and bounds, and with curves whose parameters are known.
 - That no rivals are missed. Generated counts are scaled to the point where they gain an estimate, and both sides of it are compared with the plain formula. Other tests sit on the edges of 2, 0.25, 4 and 1.92.
 - That the weighted points give the same sums and the same verdict as the ranks that they replace, and keep lifting cheap.
 - That nothing overflows, underflows or gives a NaN, with counts of thousands of digits and bounds up to the largest float.
-- Turning text into counts and options, the digits that are printed, moving an estimate onto a bound that it's very near, the wording of the reasons that show no pair, and which failure gets which exit code.
+- Turning text into counts and options, and accepting all that are valid, the digits that are printed, moving an estimate onto a bound that it's very near, the wording of the reasons that show no pair, and which failure gets which exit code.
