@@ -14,29 +14,50 @@ pub type InputError = bad_line(number: Int, problem: LineProblem) | nothing_coun
 // The order of the two fields in a line.
 pub type Layout = word_first | count_first
 
-// Word counts, from the most common word to the least.
+// The counts of consecutive ranks, from the most common word to the least.
 pub type Ranking {
+  pub readonly first_rank: Int,
   pub readonly log_counts: List<F64>,
   pub readonly log_total: F64,
   pub readonly tail: Tail,
 }
 
 pub fn Ranking.new(take log_counts: List<F64>) -> Ranking {
-  claim is_permutation(result.log_counts, old log_counts)
+  claim result.first_rank == 1 and is_permutation(result.log_counts, old log_counts)
   claim if every log_count in old log_counts { not log_count.is_nan() } {
     every at in 1..result.log_counts.size { result.log_counts[at - 1] >= result.log_counts[at] }
   }
 
   log_counts.sort_with((a, b) => a > b)
+  starting_at(1, log_counts)
+}
+
+fn starting_at(first_rank: Int, take log_counts: List<F64>) -> Ranking {
   log_total = logs.sum(log_counts.size, at => log_counts[at])
-  Ranking { tail: Tail(log_counts), log_counts, log_total }
+  Ranking { first_rank, tail: Tail(log_counts), log_counts, log_total }
 }
 
 pub fn Ranking.word_count(self) -> Size { @log_counts.size }
 
+pub fn Ranking.last_rank(self) -> Int { @first_rank + @word_count() - 1 }
+
+pub fn Ranking.skipped_ranks(self) -> F64 { F64(@first_rank - 1) }
+
+// Keeps only the ranks from `first` to `last`, both included. They keep their numbers.
+pub fn Ranking.between(self, first: Int, last: Int) -> Ranking {
+  require @first_rank <= first <= last <= @last_rank()
+
+  starting_at(first, copy @log_counts[first - @first_rank..last - @first_rank + 1])
+}
+
 // Returns a ranking that has the same likelihoods, apart from rounding, and is far quicker to fit.
 pub fn Ranking.condensed(self) -> Ranking {
-  Ranking { log_counts: @log_counts, log_total: @log_total, tail: Tail.condensed(@log_counts) }
+  Ranking {
+    first_rank: @first_rank,
+    log_counts: @log_counts,
+    log_total: @log_total,
+    tail: Tail.condensed(@log_counts),
+  }
 }
 
 // Reads a line for each word, such as "the 120", or just "120". Blank lines are skipped.

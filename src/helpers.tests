@@ -17,6 +17,12 @@ pub fn floats(counts: [SmallCount]) -> List<F64> { counts.map(count => F64(count
 
 pub fn ranked(counts: [F64]) -> Ranking { Ranking(counts.map(count => count.ln())) }
 
+// Gives the counts the ranks from `first` on, by putting other words before and after them.
+pub fn ranked_from(first: Int, counts: [F64]) -> Ranking {
+  ranked(List.filled(first - 1, F64.max_value()) + counts + [0.0])
+    .between(first, first + counts.size - 1)
+}
+
 pub fn bounded(exponents: (F64, F64) = (0.0, 10.0), offsets: (F64, F64) = (0.0, 1000.0)) -> Bounds {
   Bounds {
     exponent: Range { low: exponents.0, high: exponents.1 },
@@ -56,8 +62,8 @@ pub fn curve_counts(words: Size, exponent: F64, offset: F64, top: F64) -> List<F
 }
 
 // The spec's formula, word for word. It overflows unless the numbers are modest.
-pub fn plain_log_likelihood(counts: [F64], exponent: F64, offset: F64) -> F64 {
-  weights = List.filled_by(counts.size, at => 1.0 / (F64(at + 1) + offset).pow(exponent))
+pub fn plain_log_likelihood(counts: [F64], exponent: F64, offset: F64, first_rank: Int = 1) -> F64 {
+  weights = List.filled_by(counts.size, at => 1.0 / (F64(first_rank + at) + offset).pow(exponent))
   var total_weight = 0.0, log_likelihood = 0.0
   for weight in weights { total_weight += weight }
   for at, count in counts.sorted_by(count => -count) {

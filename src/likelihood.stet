@@ -2,8 +2,8 @@
 //
 // Rank r has the weight (r + offset) ^ -exponent. Dividing by the largest weight, which is the
 // first rank's, leaves exp(-exponent * distance), where a rank's *distance* is
-// ln((r + offset) / (1 + offset)). The first rank's weight is then exactly 1, so the sums here are
-// over the *tail*, which is every later rank.
+// ln((r + offset) / (first + offset)). The first rank's weight is then exactly 1, so the sums here
+// are over the *tail*, which is every later rank.
 //
 // A log-likelihood is never positive, and may itself be too large for a float. So it's passed
 // around as a *cost*, which is ln(-log-likelihood). The lower the cost, the better the fit.
@@ -20,7 +20,8 @@ pub type Family {
 }
 
 pub fn Family.new(ranking: Ranking, offset: F64) -> Family {
-  distances = ranking.tail.ranks.map(rank => ((rank - 1.0) / (1.0 + offset)).log1p())
+  base = F64(ranking.first_rank) + offset
+  distances = ranking.tail.ranks.map(rank => ((rank - 1.0) / base).log1p())
   log_distances = distances.map(distance => distance.ln())
   log_observed_distance = log_observed_mean(ranking, log_distances)
   Family { ranking, offset, distances, log_distances, log_observed_distance }
@@ -41,9 +42,11 @@ pub fn Family.exponent_slope(self, exponent: F64) -> F64 {
   logs.ratio(@log_expected_mean(exponent, @log_distances), @log_observed_distance)
 }
 
-// The same for the offset. Raising it shortens a distance in proportion to (r - 1) / (r + offset).
+// The same for the offset. Raising it shortens a distance in proportion to
+// (r - first) / (r + offset).
 pub fn Family.offset_slope(self, exponent: F64) -> F64 {
-  log_rates = @ranking.tail.ranks.map(rank => ((rank - 1.0) / (rank + @offset)).ln())
+  shift = @ranking.skipped_ranks() + @offset
+  log_rates = @ranking.tail.ranks.map(rank => ((rank - 1.0) / (rank + shift)).ln())
   logs.ratio(log_observed_mean(@ranking, log_rates), @log_expected_mean(exponent, log_rates))
 }
 

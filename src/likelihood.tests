@@ -1,10 +1,19 @@
-import ./helpers { SmallCounts, floats, plain_log_likelihood, ranked }
+import ./helpers { SmallCounts, floats, plain_log_likelihood, ranked, ranked_from }
 
 test "the cost matches the plain formula" (counts: SmallCounts, steepness: u8, shift: u8) {
   exponent = F64(steepness) / 20.0
   offset = F64(shift) / 4.0 - 0.75
   ranking = ranked(floats(counts))
   expected = plain_log_likelihood(floats(counts), exponent, offset)
+  expect (-Family(ranking, offset).cost(exponent).exp()).is_near(expected, 1e-7)
+}
+
+test "later ranks keep their numbers" (counts: SmallCounts, skipped: u8, steepness: u8, shift: u8) {
+  exponent = F64(steepness) / 20.0
+  offset = F64(shift) / 4.0 - 0.75
+  first = Int(skipped) + 1
+  ranking = ranked_from(first, floats(counts))
+  expected = plain_log_likelihood(floats(counts), exponent, offset, first)
   expect (-Family(ranking, offset).cost(exponent).exp()).is_near(expected, 1e-7)
 }
 

@@ -16,7 +16,7 @@ pub data Fit { exponent: F64, offset: F64, cost: F64 }
 // `summits` are those where the ridge can rise no further: the peaks, and any end that it rises to.
 pub data Ridge { points: List<Fit>, summits: List<Fit>, best: Fit }
 
-// From one step of the walk to the next, 1 + offset grows by at most this factor.
+// From one step of the walk to the next, the first rank + offset grows by at most this factor.
 const offset_step = 1.5
 
 pub spec fn is_within(fit: Fit, bounds: Bounds) -> Bool {
@@ -41,7 +41,8 @@ pub fn walk_ridge(ranking: Ranking, bounds: Bounds) -> Ridge {
     every summit in result.summits { result.best.cost <= summit.cost }
   }
 
-  walk(ranking, bounds, offset_grid(bounds.offset, offsets_near_dips(ranking.condensed(), bounds)))
+  near_dips = offsets_near_dips(ranking.condensed(), bounds)
+  walk(ranking, bounds, offset_grid(ranking, bounds.offset, near_dips))
 }
 
 fn walk(ranking: Ranking, bounds: Bounds, grid: [F64]) -> Ridge {
@@ -96,8 +97,8 @@ const slope_error = 1e-12
 
 // Scouts the ridge, and returns the offsets around each summit that has a dip near it.
 fn offsets_near_dips(ranking: Ranking, bounds: Bounds) -> List<F64> {
-  walk(ranking, bounds, offset_grid(bounds.offset, [])).summits.flat_map(summit => {
-    nearby = offsets_around(summit.offset).filter(offset => bounds.offset.has(offset))
+  walk(ranking, bounds, offset_grid(ranking, bounds.offset, [])).summits.flat_map(summit => {
+    nearby = offsets_around(ranking, summit.offset).filter(offset => bounds.offset.has(offset))
     rises_again = nearby.any(offset => {
       (_, slope) = ridge_point(ranking, bounds.exponent, offset)
       slope * (offset - summit.offset).sign() > slope_error
@@ -107,14 +108,20 @@ fn offsets_near_dips(ranking: Ranking, bounds: Bounds) -> List<F64> {
   })
 }
 
-// Returns offsets on both sides, at distances in ln(1 + offset) from 1 down to about a thousandth.
+// Returns offsets on both sides, at distances in position from 1 down to about a thousandth.
 //
 // Past a dip, the ridge needs at least about half as far again to regain a summit's height. So
 // distances that differ by less than that can't step over the rise to a higher peak.
-fn offsets_around(offset: F64) -> List<F64> {
+fn offsets_around(ranking: Ranking, offset: F64) -> List<F64> {
   distances = List.filled_by(21, at => 1.4.powi(-at))
-  (distances + distances.map(distance => -distance)).map(shift => (offset.log1p() + shift).expm1())
+  shifts = distances + distances.map(distance => -distance)
+  shifts.map(shift => offset_at(ranking, position_of(ranking, offset) + shift))
 }
+
+// Steps are measured in an offset's *position*, which is ln(first rank + offset).
+fn position_of(ranking: Ranking, offset: F64) -> F64 { (ranking.skipped_ranks() + offset).log1p() }
+
+fn offset_at(ranking: Ranking, position: F64) -> F64 { position.expm1() - ranking.skipped_ranks() }
 
 // Returns the best fit that has this family's offset.
 pub fn best_in(family: Family, exponents: Range) -> Fit {
@@ -146,16 +153,18 @@ fn peak(ranking: Ranking, bounds: Bounds, rising: Sample, falling: Sample) -> Fi
   best_in(Family(ranking, bounds.offset.snap(offset)), bounds.exponent)
 }
 
-// Returns both bounds, and between them `extra` and offsets evenly spaced in ln(1 + offset).
-fn offset_grid(offsets: Range, extra: [F64]) -> List<F64> {
+// Returns both bounds, and between them `extra` and offsets evenly spaced in position.
+fn offset_grid(ranking: Ranking, offsets: Range, extra: [F64]) -> List<F64> {
   claim every offset in result { offsets.has(offset) }
   claim result.size > 0 and result[0] == offsets.low and result[result.size - 1] == offsets.high
 
-  start = offsets.low.log1p()
-  span = offsets.high.log1p() - start
+  start = position_of(ranking, offsets.low)
+  span = position_of(ranking, offsets.high) - start
   steps = (span / offset_step.ln()).ceil().to_int() else panic("the bounds are finite")
   var inner = copy extra
-  for step in 1..steps { inner.push((start + span * F64(step) / F64(steps)).expm1()) }
+  for step in 1..steps {
+    inner.push(offset_at(ranking, start + span * F64(step) / F64(steps)))
+  }
 
   var grid: List<F64> = [offsets.low]
   for offset in inner.sorted() {

@@ -1,7 +1,7 @@
 import random
 import ./helpers { SmallBounds, SmallCounts, bounded, curve_counts, floats, pairs_within }
 import ./helpers { last_passing, plain_best_exponent, plain_log_likelihood, ranked }
-import ./helpers { scaled_log_likelihood }
+import ./helpers { ranked_from, scaled_log_likelihood }
 
 fn best_fit(counts: [F64], bounds: Bounds) -> Fit { walk_ridge(ranked(counts), bounds).best }
 
@@ -151,4 +151,19 @@ test "a curve's parameters come back to six places, however near the bounds are"
 
 test "with every count on one word, the steepest exponent wins, even near the largest float" {
   expect best_fit([7.0, 0.0], bounded((1e308, 1.7e308), (-0.9, -0.9))).exponent == 1.7e308
+}
+
+test "later ranks of a curve give back its parameters" {
+  (first, last) = each((2, 5), (11, 30), (1000, 3000))
+  offset = each(-0.7, 2.7, 150.0)
+  ranking = ranked(curve_counts(3000, 1.1, offset, top: 1e6)).between(first, last)
+  best = walk_ridge(ranking, bounded(offsets: (-0.9, 1000.0))).best
+  expect best.exponent.is_near(1.1, 1e-7) and best.offset.is_near(offset, 1e-6)
+}
+
+test "a peak beside a dip is found when the first rank isn't 1" {
+  // Rank 3 with the offset q has the weight that rank 1 has with q + 2.
+  ranking = ranked_from(3, stepped(920.0, 140.0))
+  best = walk_ridge(ranking, bounded((0.0, 1.4), (each(-0.99, -0.7, -0.5), 1000.0))).best
+  expect best.exponent == 1.4 and best.offset.is_near(0.06, 0.02)
 }

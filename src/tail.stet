@@ -1,4 +1,7 @@
 // The ranks after the first, as the likelihood's sums see them.
+//
+// Here the first rank that's fitted is always numbered 1. Starting from a later one gives the same
+// curves as a higher offset does, so nothing in this module depends on it.
 import math { pi }
 import ./logs
 

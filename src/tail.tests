@@ -32,6 +32,11 @@ test "condensing keeps the likelihoods of counts that follow a curve" {
   expect_same_likelihoods(ranked(curve_counts(3000, exponent, offset, top: each(1e5, 1e300))))
 }
 
+test "condensing keeps the likelihoods of later ranks" {
+  ranking = ranked(curve_counts(3000, 1.1, 2.7, top: 1e5))
+  expect_same_likelihoods(ranking.between(each(2, 100, 2000), 2900))
+}
+
 test "condensing keeps the likelihoods of counts with ties, cliffs and zeros" (runs: Runs) {
   expect_same_likelihoods(ranked(counts_in_runs(runs)))
 }
