@@ -28,7 +28,7 @@ pub fn judge(ranking: Ranking, bounds: Bounds) -> Verdict {
 
   // Rivals are quite different, and the likelihood-ratio test rejects neither of them.
   claim if result is :inseparable(best_cost, :rivals(a, b)) {
-    are_far_apart(a, b)
+    are_far_apart(a, b, ranking.first_rank)
       and is_good(a, ranking, Standard(ranking, best_cost))
       and is_good(b, ranking, Standard(ranking, best_cost))
   }
@@ -102,9 +102,9 @@ spec fn free_parameters(bounds: Bounds) -> Int {
 }
 
 // The README's rule, which is kept apart from the code that applies it.
-spec fn are_far_apart(lower: Fit, higher: Fit) -> Bool {
+spec fn are_far_apart(lower: Fit, higher: Fit, first_rank: Int) -> Bool {
   (higher.exponent >= 2.0 * lower.exponent and higher.exponent >= lower.exponent + 0.25)
-    or 1.0 + higher.offset >= 4.0 * (1.0 + lower.offset)
+    or F64(first_rank) + higher.offset >= 4.0 * (F64(first_rank) + lower.offset)
 }
 
 spec fn is_good(fit: Fit, ranking: Ranking, standard: Standard) -> Bool {
@@ -116,13 +116,13 @@ fn has_rivals_within(ranking: Ranking, bounds: Bounds) -> Bool {
   find_rivals(ranking, bounds, search.walk_ridge(ranking, bounds)) is not none
 }
 
-// An offset is measured as 1 + offset. It has to change more than an exponent does, as it only
-// shapes the first ranks, and so is known less precisely.
-fn is_quite_different(lower: Fit, higher: Fit) -> Bool {
-  claim result == are_far_apart(lower, higher)
+// An offset is measured as the first rank + offset. It has to change more than an exponent does, as
+// it only shapes the first ranks, and so is known less precisely.
+fn is_quite_different(lower: Fit, higher: Fit, first_rank: Int) -> Bool {
+  claim result == are_far_apart(lower, higher, first_rank)
 
   higher.exponent >= quite_steeper(lower.exponent)
-    or 1.0 + higher.offset >= 4.0 * (1.0 + lower.offset)
+    or F64(first_rank) + higher.offset >= 4.0 * (F64(first_rank) + lower.offset)
 }
 
 // An exponent has to double, and by enough to matter near 0.
@@ -146,14 +146,16 @@ fn find_rivals(ranking: Ranking, bounds: Bounds, ridge: Ridge) -> (Fit, Fit)? {
   claim if result is some((a, b)) { search.is_within(a, bounds) and search.is_within(b, bounds) }
   claim if result is some((a, b)) {
     standard = Standard(ranking, ridge.best.cost)
-    are_far_apart(a, b) and is_good(a, ranking, standard) and is_good(b, ranking, standard)
+    are_far_apart(a, b, ranking.first_rank)
+      and is_good(a, ranking, standard)
+      and is_good(b, ranking, standard)
   }
 
   best = ridge.best
   standard = Standard(ranking, best.cost)
   first = ridge_end(ranking, bounds, standard, ridge.points)
   last = ridge_end(ranking, bounds, standard, ridge.points.reversed())
-  if is_quite_different(first, last) { return (first, last) }
+  if is_quite_different(first, last, ranking.first_rank) { return (first, last) }
 
   region = Region { ranking, bounds, standard, best }
   offsets = Range { low: min(first.offset, last.offset), high: max(first.offset, last.offset) }
@@ -230,7 +232,9 @@ fn Region.best_between(self, low: F64, high: F64, offsets: Range) -> Fit? {
 fn Region.rivals_across(self, starts: [Fit]) -> (Fit, Fit)? {
   proved require @has(@best) and every start in starts { @has(start) }
 
-  claim if result is some((a, b)) { @has(a) and @has(b) and are_far_apart(a, b) }
+  claim if result is some((a, b)) {
+    @has(a) and @has(b) and are_far_apart(a, b, @ranking.first_rank)
+  }
 
   var gentlest = @best, steepest = @best
   for start in starts {
@@ -241,7 +245,11 @@ fn Region.rivals_across(self, starts: [Fit]) -> (Fit, Fit)? {
     if steep.exponent > steepest.exponent { steepest = steep }
   }
 
-  if is_quite_different(gentlest, steepest) { (gentlest, steepest) } else { none }
+  if is_quite_different(gentlest, steepest, @ranking.first_rank) {
+    (gentlest, steepest)
+  } else {
+    none
+  }
 }
 
 // Follows the ridge through `points`, and returns the first pair that meets the standard.

@@ -2,7 +2,7 @@ import math
 import random
 import ./helpers { SmallBounds, SmallCounts, bounded, curve_counts, floats, pairs_within }
 import ./helpers { plain_best_exponent, plain_log_likelihood, ranked, scaled_log_likelihood }
-import ./helpers { Runs, counts_in_runs, last_passing, outline, up_to_a_billion }
+import ./helpers { Runs, counts_in_runs, last_passing, outline, ranked_from, up_to_a_billion }
 
 fn verdict(counts: [F64], bounds: Bounds = bounded()) -> Verdict { judge(ranked(counts), bounds) }
 
@@ -231,6 +231,50 @@ test "1 + the offset has to grow fourfold to be quite different" {
   (low, high) = each((0.0, 3.0), (-0.75, 0.0), (9.0, 39.0))
   expect has_rivals(vague, bounded((0.5, 0.5), (low, high)))
   expect is_separated(vague, bounded((0.5, 0.5), (low, high - 1e-12)))
+}
+
+test "with later ranks, it's the first of them + the offset that has to grow fourfold" {
+  (first, low, high) = each((2, 0.0, 6.0), (11, 0.0, 33.0), (11, -0.5, 31.0))
+  ranking = ranked_from(first, vague)
+  expect judge(ranking, bounded((0.5, 0.5), (low, high))) is :inseparable(_, :rivals(_, _))
+  expect judge(ranking, bounded((0.5, 0.5), (low, high - 1e-12))) is :separated(_)
+}
+
+test "only the chosen ranks count toward too few words, or even counts" {
+  ranking = ranked([9000.0, 101.0, 100.0, 100.0, 99.0, 1.0])
+  expect judge(ranking.between(1, 2), bounded()) is :inseparable(_, :too_few_words)
+  expect judge(ranking.between(2, 5), bounded()) is :inseparable(_, :even_counts)
+}
+
+test "later ranks get the verdict that the first would, with the offset raised to match" (
+  counts: SmallCounts,
+  small: SmallBounds,
+  skipped: u8,
+) {
+  values = scaled(floats(counts), each(0.0, 5.0))
+  bounds = small.bounds()
+  shift = F64(skipped)
+  raised = bounded(
+    (bounds.exponent.low, bounds.exponent.high),
+    (bounds.offset.low + shift, bounds.offset.high + shift),
+  )
+
+  match (judge(ranked_from(Int(skipped) + 1, values), bounds), verdict(values, raised)) {
+    (:separated(later), :separated(first)) => {
+      expect later.exponent.is_near(first.exponent, 1e-6)
+      expect (later.offset + shift).is_near(first.offset, 1e-6)
+    }
+    (later, first) => {
+      expect later is :inseparable(_, a) and first is :inseparable(_, b) and kind(a) == kind(b)
+    }
+  }
+}
+
+table kind(reason: Reason) -> Str {
+  :too_few_words      => "few"
+  :even_counts        => "even"
+  :rivals(_, _)       => "rivals"
+  :rivals_when_lifted => "lifted"
 }
 
 test "exponents on both bounds are rivals, even if they need different offsets" {
