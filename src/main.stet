@@ -5,6 +5,7 @@ import system
 import ./bounds { Bounds, Exponent, Offset, Range }
 import ./counts
 import ./flatness
+import ./ranks { Rank }
 import ./report
 
 // Fits a Zipf-Mandelbrot curve, 1 / (rank + offset) ^ exponent, to word counts.
@@ -16,12 +17,17 @@ data Options {
   max_exponent: Exponent = 10.0,  // the highest exponent to try
   min_offset: Offset = 0.0,       // the lowest offset to try
   max_offset: Offset = 1000.0,    // the highest offset to try
+  min_rank: Rank?,                // the first rank to fit (1 if left out)
+  max_rank: Rank?,                // the last rank to fit (the last word's if left out)
   count_first: Bool,              // each count comes before its word, as from uniq -c
 }
   where min_exponent <= max_exponent, "--min-exponent is above --max-exponent",
-    min_offset <= max_offset, "--min-offset is above --max-offset"
+    min_offset <= max_offset, "--min-offset is above --max-offset",
+    ranks.are_in_order(min_rank, max_rank), "--min-rank is above --max-rank"
 
-Options is cli.Cli { file as "FILE" }
+Options is cli.Cli {
+  file as "FILE", min_rank as "--min-rank N", max_rank as "--max-rank N"
+}
 
 fn Options.bounds(self) -> Bounds {
   Bounds {
@@ -29,6 +35,8 @@ fn Options.bounds(self) -> Bounds {
     offset: Range { low: @min_offset, high: @max_offset },
   }
 }
+
+fn Options.chooses_ranks(self) -> Bool { @min_rank is not none or @max_rank is not none }
 
 fn read_input(file: cli.FileOrDash?) -> List<u8> { io.reader_or_stdin(file?.path()).read_all() }
 
@@ -51,44 +59,87 @@ claim before counts.parse(input, layout) {
   }
 }
 
-// Those counts are judged within the bounds that the options give.
+// The ranks that the options choose are judged, within the bounds that the options give.
 claim before flatness.judge(ranking, bounds) {
-  (any counts.parse(_, _) returned parsed { identical(parsed, ranking) })
-    and any cli.read<Options>(_, _, _, _, _) returned options { are_chosen(bounds, options) }
+  any cli.read<Options>(_, _, _, _, _) returned options {
+    are_chosen(bounds, options) and any counts.parse(_, _) returned listed {
+      if options.min_rank is none and options.max_rank is none {
+        identical(ranking, listed)
+      } else {
+        ranks.is_choice(ranking, listed, options.min_rank, options.max_rank)
+      }
+    }
+  }
 }
 
-// The report is of that verdict, and takes its flags from those same bounds.
-claim before report.text(word_count, verdict, bounds) {
+// The report is of that verdict, takes its flags from those same bounds, and names those ranks if
+// the user chose them.
+claim before report.text(_, verdict, bounds, shown_ranks) {
   any flatness.judge(ranking, judged_bounds) returned judged {
     identical(judged, verdict)
       and identical(judged_bounds, bounds)
-      and word_count == ranking.word_count()
+      and any cli.read<Options>(_, _, _, _, _) returned options {
+        if options.min_rank is none and options.max_rank is none {
+          shown_ranks is none
+        } else {
+          shown_ranks is some((first, last))
+            and first == ranking.first_rank
+            and last == ranking.last_rank()
+        }
+      }
   }
+}
+
+// It counts all the words that were listed.
+claim before report.text(word_count, _, _, _) {
+  any counts.parse(_, _) returned listed { word_count == listed.word_count() }
 }
 
 fn main() -> u8 {
   // A run that ends well has printed the report, and nothing else.
   claim if result == 0 {
-    any report.text(_, _, _) returned output { io.printed() == output.bytes }
+    any report.text(_, _, _, _) returned output { io.printed() == output.bytes }
   }
 
-  // Any other run was refused its options, its file or its counts, or couldn't write.
+  // Any other run was refused its options, its file, its counts or its ranks, or couldn't write.
   claim if result != 0 {
-    cli.read failed or read_input failed or counts.parse failed or io.with_stdout failed
+    cli.read failed
+      or read_input failed
+      or counts.parse failed
+      or ranks.choose failed
+      or io.with_stdout failed
   }
 
   options = cli.read<Options>("zipf-fit") catch e { return cli.report(e) }
   input = read_input(options.file) catch e { return complain(2, "{e}") }
   layout: counts.Layout = if options.count_first { :count_first } else { :word_first }
-  ranking = counts.parse(input, layout) catch e {
+  listed = counts.parse(input, layout) catch e {
     return match e {
       :bad_line(number, problem) => complain(1, "line {number}: {problem.message}")
       :nothing_counted => complain(1, "there is no count above 0 to fit")
     }
   }
 
+  word_count = listed.word_count()
+  ranking = if options.chooses_ranks() {
+    ranks.choose(listed, options.min_rank, options.max_rank) catch e {
+      return match e {
+        :past_last_word => complain(1, "a chosen rank is past the last word (words: {word_count})")
+        :nothing_counted => complain(1, "the chosen ranks have no count above 0 to fit")
+      }
+    }
+  } else {
+    listed
+  }
+
   bounds = options.bounds()
-  output = report.text(ranking.word_count(), flatness.judge(ranking, bounds), bounds)
+  shown_ranks = if options.chooses_ranks() {
+    (ranking.first_rank, ranking.last_rank())
+  } else {
+    none
+  }
+
+  output = report.text(word_count, flatness.judge(ranking, bounds), bounds, shown_ranks)
   io.with_stdout(print => print(output)) catch e {
     return complain(3, "the output is incomplete: {e}")
   }

@@ -250,3 +250,79 @@ test "the printed numbers agree with the plain formula" (counts: SmallCounts, sm
     expect plain_log_likelihood(values, exponent, offset).is_near(best, last_digit + 1e-3)
   })
 }
+
+test "only the chosen ranks are fitted, and they keep their numbers" with scenarios {
+  // Ranks 3 to 8 are 2520000 / (rank + 2).
+  input = "in 315000\nthe 2000000\nit 900\nand 504000\nthat 252000\nof 510000\na 360000\nwas 0\n"
+    + "is 280000\nto 420000\n"
+  with_tool(() => {
+    expect run_command("--min-rank 3 --max-rank 8", input: input) == printed([
+      "words: 10",
+      "ranks: 3 to 8",
+      "exponent: 1",
+      "offset: 2",
+      "log-likelihood: -3757422.2037",
+    ])
+  })
+}
+
+test "either rank option adds the ranks to the report, even if it leaves none out" with scenarios {
+  with_tool(() => {
+    expect run_command("counts {each("--min-rank 1", "--max-rank 6")}").stdout
+      == run_command("counts").stdout.replace("words: 6\n", "words: 6\nranks: 1 to 6\n")
+    expect run_command("counts --min-rank 6").stdout
+      .starts_with("words: 6\nranks: 6 to 6\nbest log-likelihood: 0.0000\n")
+  })
+}
+
+test "words outside the chosen ranks don't change the report" (
+  counts: SmallCounts,
+  above: SmallCounts,
+  below: SmallCounts,
+) with scenarios {
+  chosen = counts.map(count => 2000 + 100 * count)
+  arguments = "--min-rank {above.size + 1} --max-rank {above.size + counts.size}"
+  drawn = below.map(count => Int(count)) + chosen + above.map(count => 202_000 + count)
+  plain = List.filled(above.size, 1_000_000_000_000) + chosen + List.filled(below.size, 0)
+  with_tool(() => {
+    outcome = run_command(arguments, input: drawn.map(count => "{count}\n").join(""))
+    expect outcome.exit_code == 0
+    expect outcome == run_command(arguments, input: plain.map(count => "{count}\n").join(""))
+  })
+}
+
+test "ranks that make no sense exit with 2" with scenarios {
+  arguments = each(
+    "--min-rank 0",
+    "--max-rank 0",
+    "--min-rank -1",
+    "--max-rank 2.5",
+    "--min-rank two",
+    "--max-rank=",
+    "--min-rank 4 --max-rank 3",
+    "--min-rank 9 --max-rank 8",
+    "--min-rank 100000000000000000001 --max-rank 100000000000000000000",
+  )
+  with_tool(() => {
+    outcome = run_command("counts {arguments}")
+    expect outcome.exit_code == 2 and outcome.stdout == "" and outcome.stderr.contains("-rank")
+  })
+}
+
+test "a rank past the last word exits with 1, however large it is" with scenarios {
+  option = each("--min-rank", "--max-rank")
+  rank = each("7", "18446744073709551615", "9".repeat(6000))
+  with_tool(() => {
+    expect run_command("counts {option} {rank}")
+      == refused(1, "a chosen rank is past the last word (words: 6)")
+  })
+}
+
+test "chosen ranks with no counts exit with 1, and so does a bad line outside them" with scenarios {
+  with_tool(() => {
+    expect run_command("--min-rank 2", input: "0\n5\n0\n")
+      == refused(1, "the chosen ranks have no count above 0 to fit")
+    expect run_command("--max-rank 1", input: "a 9\nb 2\nb 1\n")
+      == refused(1, "line 3: this word was listed already")
+  })
+}

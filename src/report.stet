@@ -3,7 +3,8 @@ import ./bounds { Bounds, Landing, Range }
 import ./flatness { Reason, Verdict }
 import ./search { Fit }
 
-pub fn text(word_count: Size, verdict: Verdict, bounds: Bounds) -> Text {
+// `ranks` are the first and the last that were fitted, if the user chose them.
+pub fn text(word_count: Size, verdict: Verdict, bounds: Bounds, ranks: (Int, Int)? = none) -> Text {
   // Every caller has to show that each pair is within the bounds that it passes here.
   proved require match verdict {
     :separated(fit) => search.is_within(fit, bounds)
@@ -14,7 +15,7 @@ pub fn text(word_count: Size, verdict: Verdict, bounds: Bounds) -> Text {
   // An estimate is shown with the flags that are due, and no others.
   claim if verdict is :separated(fit) {
     result
-      == "words: {word_count}\n"
+      == due_heading(word_count, ranks)
         + "exponent: "
         + flagged(fit.exponent, bounds.exponent)
         + "\noffset: "
@@ -25,7 +26,8 @@ pub fn text(word_count: Size, verdict: Verdict, bounds: Bounds) -> Text {
   // Any other report says that there's no answer, and has no lines for one.
   claim if verdict is :inseparable(best_cost, reason) {
     result
-      == "words: {word_count}\nbest log-likelihood: {log_likelihood(best_cost)}\n\n"
+      == due_heading(word_count, ranks)
+        + "best log-likelihood: {log_likelihood(best_cost)}\n\n"
         + "The exponent and the offset can't be separated, so no pair is the answer.\n"
         + "{explanation(reason, bounds)}\n"
   }
@@ -35,7 +37,13 @@ pub fn text(word_count: Size, verdict: Verdict, bounds: Bounds) -> Text {
     :inseparable(best_cost, reason) => no_estimate(best_cost, reason, bounds)
   }
 
-  "words: {word_count}\n{body}"
+  rank_line = if ranks is some((first, last)) { "ranks: {first} to {last}\n" } else { "" }
+  "words: {word_count}\n{rank_line}{body}"
+}
+
+spec fn due_heading(word_count: Size, ranks: (Int, Int)?) -> [u8] {
+  (first, last) = ranks else return "words: {word_count}\n"
+  "words: {word_count}\nranks: {first} to {last}\n"
 }
 
 spec fn flagged(value: F64, range: Range) -> [u8] {
