@@ -5,17 +5,13 @@
 import ./bounds { Bounds, Range }
 import ./counts { Ranking }
 import ./likelihood { Family }
-import ./logs
-import ./roots { Sample }
+import ./limit { Standard, gentlest_in, is_good, ridge_end, steepest_in }
 import ./search { Fit, Ridge }
 
 // Only `separated` holds the best pair, so a report has no way to show it otherwise. Nor can it
 // show the rivals that were found with the upper bounds lifted, which may be outside the user's.
 pub type Verdict = separated(Fit) | inseparable(best_cost: F64, reason: Reason)
 pub type Reason = too_few_words | even_counts | rivals(Fit, Fit) | rivals_when_lifted
-
-// Half the 95th percentile of chi-squared with one degree of freedom.
-const max_log_likelihood_drop = 1.920729410347062
 
 // A rival only has to be near the limit of the test. Finer steps would mostly chase rounding.
 const tolerance = 1e-6
@@ -107,11 +103,6 @@ spec fn are_far_apart(lower: Fit, higher: Fit, first_rank: Int) -> Bool {
     or F64(first_rank) + higher.offset >= 4.0 * (F64(first_rank) + lower.offset)
 }
 
-spec fn is_good(fit: Fit, ranking: Ranking, standard: Standard) -> Bool {
-  search.has_own_cost(fit, ranking)
-    and not (fit.cost > standard.best_cost and standard.margin(fit.cost) < 0.0)
-}
-
 fn has_rivals_within(ranking: Ranking, bounds: Bounds) -> Bool {
   find_rivals(ranking, bounds, search.walk_ridge(ranking, bounds)) is not none
 }
@@ -153,8 +144,8 @@ fn find_rivals(ranking: Ranking, bounds: Bounds, ridge: Ridge) -> (Fit, Fit)? {
 
   best = ridge.best
   standard = Standard(ranking, best.cost)
-  first = ridge_end(ranking, bounds, standard, ridge.points)
-  last = ridge_end(ranking, bounds, standard, ridge.points.reversed())
+  first = ridge_end(ranking, bounds, standard, ridge.points, tolerance)
+  last = ridge_end(ranking, bounds, standard, ridge.points.reversed(), tolerance)
   if is_quite_different(first, last, ranking.first_rank) { return (first, last) }
 
   region = Region { ranking, bounds, standard, best }
@@ -239,8 +230,8 @@ fn Region.rivals_across(self, starts: [Fit]) -> (Fit, Fit)? {
   var gentlest = @best, steepest = @best
   for start in starts {
     family = Family(@ranking, start.offset)
-    gentle = gentlest_in(family, @bounds.exponent, @standard, start)
-    steep = steepest_in(family, @bounds.exponent, @standard, start)
+    gentle = gentlest_in(family, @bounds.exponent, @standard, start, tolerance)
+    steep = steepest_in(family, @bounds.exponent, @standard, start, tolerance)
     if gentle.exponent < gentlest.exponent { gentlest = gentle }
     if steep.exponent > steepest.exponent { steepest = steep }
   }
@@ -250,85 +241,4 @@ fn Region.rivals_across(self, starts: [Fit]) -> (Fit, Fit)? {
   } else {
     none
   }
-}
-
-// Follows the ridge through `points`, and returns the first pair that meets the standard.
-fn ridge_end(ranking: Ranking, bounds: Bounds, standard: Standard, points: [Fit]) -> Fit {
-  proved require every point in points {
-    search.is_within(point, bounds) and search.has_own_cost(point, ranking)
-  }
-
-  claim search.is_within(result, bounds) and is_good(result, ranking, standard)
-
-  found = points.find_where(point => standard.margin(point.cost) >= 0.0)
-    else panic("the best point meets its own standard")
-  if found == 0 { return points[0] }
-
-  offset = roots.crossing(
-    Sample { at: points[found].offset, value: standard.margin(points[found].cost) },
-    Sample { at: points[found - 1].offset, value: standard.margin(points[found - 1].cost) },
-    tolerance,
-    at => standard.margin(search.best_in(Family(ranking, at), bounds.exponent).cost),
-  )
-
-  // If it got no further, that point is already known to meet the standard.
-  if offset == points[found].offset { return points[found] }
-  search.best_in(Family(ranking, offset), bounds.exponent)
-}
-
-// Returns the family's lowest exponent that meets the standard, as `start` does.
-fn gentlest_in(family: Family, exponents: Range, standard: Standard, start: Fit) -> Fit {
-  require exponents.has(start.exponent)
-
-  claim exponents.has(result.exponent) and identical(result.offset, family.offset)
-  claim identical(result.cost, family.cost(result.exponent))
-  claim identical(result.exponent, start.exponent) or not (standard.margin(result.cost) < 0.0)
-
-  lowest = search.fit_in(family, exponents.low)
-  if standard.margin(lowest.cost) >= 0.0 { return lowest }
-
-  exponent = roots.crossing(
-    Sample { at: start.exponent, value: standard.margin(start.cost) },
-    Sample { at: lowest.exponent, value: standard.margin(lowest.cost) },
-    tolerance,
-    at => standard.margin(family.cost(at)),
-  )
-  search.fit_in(family, exponent)
-}
-
-// Returns the family's highest exponent that meets the standard, as `start` does.
-fn steepest_in(family: Family, exponents: Range, standard: Standard, start: Fit) -> Fit {
-  require exponents.has(start.exponent)
-
-  claim exponents.has(result.exponent) and identical(result.offset, family.offset)
-  claim identical(result.cost, family.cost(result.exponent))
-  claim identical(result.exponent, start.exponent) or not (standard.margin(result.cost) < 0.0)
-
-  exponent = roots.crossing_above(
-    start.exponent,
-    exponents.high,
-    family.gentle_exponent(),
-    tolerance,
-    at => standard.margin(family.cost(at)),
-  )
-  search.fit_in(family, exponent)
-}
-
-// How far a log-likelihood may fall below the best, and still be about as good.
-type Standard { best_cost: F64, log_allowed_drop: F64 }
-
-// With huge counts, rounding alone moves a log-likelihood by more than the test allows. That would
-// make equally good pairs seem to differ, so the allowance includes it.
-fn Standard.new(ranking: Ranking, best_cost: F64) -> Standard {
-  relative_error = 64.0 * F64.epsilon() * (1.0 + max(ranking.log_total, best_cost))
-  log_allowed_drop = logs.add(max_log_likelihood_drop.ln(), best_cost + relative_error.ln())
-  Standard { best_cost, log_allowed_drop }
-}
-
-// Returns 1 for the best fit, 0 at the limit, and less beyond it. It goes by the square root of the
-// drop, which is nearly straight on each side of a peak, so that the limit is quick to find.
-fn Standard.margin(self, cost: F64) -> F64 {
-  if cost <= @best_cost { return 1.0 }
-  log_drop = cost + (-(@best_cost - cost).expm1()).ln()
-  1.0 - ((log_drop - @log_allowed_drop) / 2.0).exp()
 }
