@@ -4,7 +4,7 @@
 pub data Sample { at: F64, value: F64 }
 
 // A search ends when its bracket has shrunk by its tolerance. This one is near a float's limit.
-const fine = 1e-14
+pub const fine = 1e-14
 
 // Interpolation usually ends in about ten steps. If it stalls, halving is sure to end in the rest.
 const interpolation_steps = 24

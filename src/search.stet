@@ -45,6 +45,22 @@ pub fn walk_ridge(ranking: Ranking, bounds: Bounds) -> Ridge {
   walk(ranking, bounds, offset_grid(ranking, bounds.offset, near_dips))
 }
 
+// An estimate has no rivals, so any pair that fits about as well is within a factor of 4 of it in
+// the first rank + offset. This many steps of `close_step` in position reach that far.
+const close_step_count = 35
+const close_step = 0.04
+
+// Walks the same ridge with far smaller steps around an estimate, to find the lower peaks there
+// too.
+pub fn walk_closely(ranking: Ranking, bounds: Bounds, offset: F64) -> Ridge {
+  close = List.filled_by(2 * close_step_count + 1, at => {
+    offset_at(ranking, position_of(ranking, offset) + F64(at - close_step_count) * close_step)
+  })
+
+  extra = close + offsets_near_dips(ranking, bounds)
+  walk(ranking, bounds, offset_grid(ranking, bounds.offset, extra))
+}
+
 fn walk(ranking: Ranking, bounds: Bounds, grid: [F64]) -> Ridge {
   proved require grid.size > 0 and every offset in grid { bounds.offset.has(offset) }
 

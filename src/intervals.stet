@@ -1,0 +1,90 @@
+// Finds each parameter's lowest and highest value among the pairs that fit about equally well.
+//
+// The lowest and highest offsets are where the ridge crosses the limit of the test. At each offset
+// between them, the exponents that pass run from a gentle *edge* to a steep one. The lowest and
+// highest exponents are where those edges bulge furthest, which is seldom at the ridge's ends.
+import ./bounds { Bounds, Range }
+import ./counts { Ranking }
+import ./likelihood { Family }
+import ./limit { Standard }
+import ./roots { Sample }
+import ./search { Fit }
+
+pub data Intervals { exponent: Range, offset: Range }
+
+pub fn find(ranking: Ranking, bounds: Bounds, estimate: Fit) -> Intervals {
+  pairs = outline(ranking.condensed(), bounds, estimate.offset)
+  Intervals {
+    exponent: span(bounds.exponent, estimate.exponent, pairs.map(pair => pair.exponent)),
+    offset: span(bounds.offset, estimate.offset, pairs.map(pair => pair.offset)),
+  }
+}
+
+// Returns the least range that holds the estimate and the values, which snap as an estimate does.
+fn span(allowed: Range, estimate: F64, values: [F64]) -> Range {
+  var low = estimate, high = estimate
+  for value in values {
+    snapped = allowed.snap(value)
+    if snapped < low { low = snapped }
+    if snapped > high { high = snapped }
+  }
+
+  Range { low, high }
+}
+
+// Returns pairs that meet the standard, among them the furthest in each of the four directions.
+fn outline(ranking: Ranking, bounds: Bounds, best_offset: F64) -> List<Fit> {
+  ridge = search.walk_closely(ranking, bounds, best_offset)
+  standard = Standard(ranking, ridge.best.cost)
+  first = limit.ridge_end(ranking, bounds, standard, ridge.points, roots.fine)
+  last = limit.ridge_end(ranking, bounds, standard, ridge.points.reversed(), roots.fine)
+  between = ridge.points.filter(point => first.offset < point.offset < last.offset)
+  spine: List<Fit> = [first] + between + [last]
+
+  gentle = Edge { ranking, exponents: bounds.exponent, standard, side: :gentle }
+  steep = Edge { ..gentle, side: :steep }
+  (gentle.follow(spine) + steep.follow(spine)).filter(pair => standard.margin(pair.cost) >= 0.0)
+}
+
+type Side = gentle | steep
+
+// Between two peaks there may be offsets where no exponent meets the standard. An edge follows the
+// ridge there, so that it has no gaps.
+type Edge { ranking: read Ranking, exponents: Range, standard: Standard, side: Side }
+
+// An edge is level where it bulges furthest, so that offset needn't be as exact as the exponent.
+const bulge_tolerance = 1e-8
+
+// Returns its pairs beside the ridge's points, and wherever it bulges furthest between two of them.
+fn Edge.follow(self, spine: [Fit]) -> List<Fit> {
+  var pairs = List<Fit>(), rising: Sample? = none
+  for point in spine {
+    (pair, slope) = @at(point.offset)
+    here = Sample { at: point.offset, value: slope }
+    if slope < 0.0 and rising is some(before) {
+      pairs.push(@at(roots.crossing(before, here, bulge_tolerance, offset => @at(offset).1)).0)
+    }
+
+    pairs.push(pair)
+    rising = if slope > 0.0 { here } else { none }
+  }
+
+  pairs
+}
+
+// Returns its pair at an offset, and a number that's positive if a higher offset would suit that
+// exponent better. The edge then bulges further that way, whichever side it's on.
+fn Edge.at(self, offset: F64) -> (Fit, F64) {
+  family = Family(@ranking, offset)
+  top = search.best_in(family, @exponents)
+  pair = if @standard.margin(top.cost) < 0.0 {
+    top
+  } else {
+    match @side {
+      :gentle => limit.gentlest_in(family, @exponents, @standard, top, roots.fine)
+      :steep => limit.steepest_in(family, @exponents, @standard, top, roots.fine)
+    }
+  }
+
+  (pair, family.offset_slope(pair.exponent))
+}

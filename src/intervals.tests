@@ -1,0 +1,146 @@
+import random
+import ./flatness
+import ./helpers { SmallBounds, SmallCounts, bounded, curve_counts, floats, last_passing }
+import ./helpers { pairs_within, plain_best_exponent, ranked, ranked_from, scaled_log_likelihood }
+
+const allowed_drop = 1.920729410347062
+
+// Exactly 277200 / (rank + 2).
+const sample: List<F64> = [92400.0, 69300.0, 55440.0, 46200.0, 39600.0, 34650.0]
+
+fn intervals_of(ranking: Ranking, bounds: Bounds = bounded()) -> Intervals {
+  :separated(best) = flatness.judge(ranking, bounds) else panic("there should be an estimate")
+  find(ranking, bounds, best)
+}
+
+fn is_about(range: Range, low: F64, high: F64) -> Bool {
+  range.low.is_near(low, 5e-7) and range.high.is_near(high, 5e-7)
+}
+
+test "each interval lets the other parameter vary" {
+  found = intervals_of(ranked(sample))
+  expect is_about(found.exponent, 0.93174, 1.078231) and is_about(found.offset, 1.693471, 2.355873)
+}
+
+test "a bound on one parameter narrows the other's interval too" {
+  found = intervals_of(ranked(sample), bounded(offsets: (0.0, 2.1)))
+  expect is_about(found.exponent, 0.93174, 1.031519) and found.offset.high == 2.1
+}
+
+test "later ranks have the intervals that the first would, with the offset lowered to match" {
+  found = intervals_of(ranked_from(3, sample), bounded(offsets: (-0.9, 1000.0)))
+  expect is_about(found.exponent, 0.93174, 1.078231) and is_about(found.offset, -0.306529, 0.355873)
+}
+
+test "an end that's a hair inside a bound lands on it" {
+  high = intervals_of(ranked(sample), bounded(offsets: (2.0, 2.0))).exponent.high + 1e-9
+  expect intervals_of(ranked(sample), bounded((0.0, high), (2.0, 2.0))).exponent.high == high
+}
+
+// The plain model's best log-likelihood at one offset. Its search never quite reaches a bound.
+fn height_at_offset(counts: [F64], bounds: Bounds, offset: F64) -> F64 {
+  exponents = bounds.exponent
+  [exponents.low, plain_best_exponent(counts, exponents, offset), exponents.high]
+      .map(exponent => scaled_log_likelihood(counts, exponent, offset))
+      .max()
+    else panic("three were tried")
+}
+
+fn offsets_across(range: Range, steps: Size) -> List<F64> {
+  growth = (1.0 + range.high) / (1.0 + range.low)
+  List.filled_by(steps + 1, at => (1.0 + range.low) * growth.pow(F64(at) / F64(steps)) - 1.0)
+}
+
+// The same at one exponent. It tries offsets across a range, and then closer around the best.
+fn height_at_exponent(counts: [F64], offsets: Range, exponent: F64) -> F64 {
+  var range = offsets, height = -F64.infinity()
+  for _ in 0..4 {
+    tried = offsets_across(range, 100)
+    heights = tried.map(offset => scaled_log_likelihood(counts, exponent, offset))
+    at = heights.find_max_by(value => value) else panic("some were tried")
+    height = max(height, heights[at])
+    range = Range { low: tried[max(at - 1, 0)], high: tried[min(at + 1, 100)] }
+  }
+
+  height
+}
+
+// A little inside each end, some pair passes the test. A little outside, none does.
+fn expect_ends_at(floor: F64, found: Range, allowed: Range, height: fn(F64) -> F64) {
+  step = 1e-7 * (1.0 + found.high)
+  slack = 1e-12 * floor.abs()
+  expect height(min(found.low + step, found.high)) >= floor - slack
+  expect height(max(found.high - step, found.low)) >= floor - slack
+  for outside in [found.low - step, found.high + step] {
+    if allowed.has(outside) { expect height(outside) <= floor + slack }
+  }
+}
+
+fn expect_plain_intervals(counts: [F64], bounds: Bounds) {
+  if flatness.judge(ranked(counts), bounds) is :separated(best) {
+    expect_plain_intervals_around(best, counts, bounds)
+  }
+}
+
+fn expect_plain_intervals_around(best: Fit, counts: [F64], bounds: Bounds) {
+  found = find(ranked(counts), bounds, best)
+  floor = scaled_log_likelihood(counts, best.exponent, best.offset) - allowed_drop
+  expect_ends_at(floor, found.offset, bounds.offset, at => height_at_offset(counts, bounds, at))
+  expect_ends_at(floor, found.exponent, bounds.exponent, at => {
+    height_at_exponent(counts, found.offset, at)
+  })
+
+  // No pair that passes is left out, whether it's far away or around another peak.
+  near = Range { low: (1.0 + best.offset) / 4.0 - 1.0, high: (1.0 + best.offset) * 4.0 - 1.0 }
+  ridge = offsets_across(near, 200)
+    .filter(offset => bounds.offset.has(offset))
+    .map(offset => (plain_best_exponent(counts, bounds.exponent, offset), offset))
+  for (exponent, offset) in ridge + pairs_within(bounds) {
+    if scaled_log_likelihood(counts, exponent, offset) > floor + 1e-4 {
+      expect found.exponent.low - 1e-7 <= exponent <= found.exponent.high + 1e-7
+      expect found.offset.low - 1e-7 <= offset <= found.offset.high + 1e-7
+    }
+  }
+}
+
+test "the intervals agree with the plain formula" (counts: SmallCounts, small: SmallBounds) {
+  scale = each(1.0, 300.0)
+  expect_plain_intervals(floats(counts).map(count => count * scale), small.bounds())
+}
+
+test "they agree for counts like a text's, with bounds that cut through them" (seed: u32) {
+  var rng = random.new(seed)
+  counts = curve_counts(5 + rng.below(100), 0.7 + rng.float(), 5.0 * rng.float(), top: 1e5)
+    .map(count => (count * (0.99 + 0.02 * rng.float())).round())
+  wide = intervals_of(ranked(counts))
+  cuts = [wide.exponent, wide.offset].map(range => {
+    width = range.high - range.low
+    low = max(0.0, range.low + width * (1.5 * rng.float() - 0.75))
+    (low, low + 2.0 * width * rng.float())
+  })
+
+  expect_plain_intervals(counts, bounded(cuts[0], cuts[1]))
+}
+
+// With the exponent at most 1.4, these give the ridge two peaks, near the offsets 0.6 and 2.
+fn stepped(last: F64, scale: F64) -> List<F64> {
+  [2000.0, 920.0, 920.0, 920.0, 920.0, last].map(count => count * scale)
+}
+
+test "the intervals span two peaks, however deep the dip between them is" (last: u8) {
+  // This skips the verdict, which takes far larger counts than the plain formula can follow.
+  counts = stepped(139.0 + F64(last) / 64.0, each(25.0, 50.0, 200.0))
+  bounds = bounded((0.0, 1.4))
+  expect_plain_intervals_around(search.walk_ridge(ranked(counts), bounds).best, counts, bounds)
+}
+
+test "an estimate's intervals span two narrow peaks of the same height" {
+  bounds = bounded((0.0, 1.4))
+  last = last_passing(140.0, 141.0, count => {
+    search.walk_ridge(ranked(stepped(count, 1.0)), bounds).best.exponent == 1.4
+  })
+
+  found = intervals_of(ranked(stepped(last, 1e9)), bounds)
+  expect found.offset.low.is_near(0.5828, 1e-3) and found.offset.high.is_near(2.0536, 1e-3)
+  expect found.exponent.low.is_near(0.9331, 1e-3) and found.exponent.high == 1.4
+}
