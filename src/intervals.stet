@@ -12,6 +12,13 @@ import ./search { Fit }
 
 pub data Intervals { exponent: Range, offset: Range }
 
+pub spec fn Intervals.is_within(self, bounds: Bounds) -> Bool {
+  bounds.exponent.low <= @exponent.low
+    and @exponent.high <= bounds.exponent.high
+    and bounds.offset.low <= @offset.low
+    and @offset.high <= bounds.offset.high
+}
+
 pub fn find(ranking: Ranking, bounds: Bounds, estimate: Fit) -> Intervals {
   pairs = outline(ranking.condensed(), bounds, estimate.offset)
   Intervals {

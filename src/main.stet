@@ -5,6 +5,7 @@ import system
 import ./bounds { Bounds, Exponent, Offset, Range }
 import ./counts
 import ./flatness
+import ./intervals
 import ./ranks { Rank }
 import ./report
 
@@ -19,6 +20,7 @@ data Options {
   max_offset: Offset = 1000.0,    // the highest offset to try
   min_rank: Rank?,                // the first rank to fit (1 if left out)
   max_rank: Rank?,                // the last rank to fit (the last word's if left out)
+  intervals: Bool,                // print a 95% interval for each estimate
   count_first: Bool,              // each count comes before its word, as from uniq -c
 }
   where min_exponent <= max_exponent, "--min-exponent is above --max-exponent",
@@ -74,7 +76,7 @@ claim before flatness.judge(ranking, bounds) {
 
 // The report is of that verdict, takes its flags from those same bounds, and names those ranks if
 // the user chose them.
-claim before report.text(_, verdict, bounds, shown_ranks) {
+claim before report.text(_, verdict, bounds, shown_ranks, _) {
   any flatness.judge(ranking, judged_bounds) returned judged {
     identical(judged, verdict)
       and identical(judged_bounds, bounds)
@@ -91,14 +93,28 @@ claim before report.text(_, verdict, bounds, shown_ranks) {
 }
 
 // It counts all the words that were listed.
-claim before report.text(word_count, _, _, _) {
+claim before report.text(word_count, _, _, _, _) {
   any counts.parse(_, _) returned listed { word_count == listed.word_count() }
+}
+
+// It has intervals just if the user asked for them and there's an estimate. They're that
+// estimate's.
+claim before report.text(_, verdict, bounds, _, shown_intervals) {
+  any cli.read<Options>(_, _, _, _, _) returned options {
+    if options.intervals and verdict is :separated(fit) {
+      shown_intervals is some(shown) and any flatness.judge(ranking, _) returned _ {
+        identical(shown, intervals.find(ranking, bounds, fit))
+      }
+    } else {
+      shown_intervals is none
+    }
+  }
 }
 
 fn main() -> u8 {
   // A run that ends well has printed the report, and nothing else.
   claim if result == 0 {
-    any report.text(_, _, _, _) returned output { io.printed() == output.bytes }
+    any report.text(_, _, _, _, _) returned output { io.printed() == output.bytes }
   }
 
   // Any other run was refused its options, its file, its counts or its ranks, or couldn't write.
@@ -139,7 +155,14 @@ fn main() -> u8 {
     none
   }
 
-  output = report.text(word_count, flatness.judge(ranking, bounds), bounds, shown_ranks)
+  verdict = flatness.judge(ranking, bounds)
+  shown_intervals = if options.intervals and verdict is :separated(fit) {
+    intervals.find(ranking, bounds, fit)
+  } else {
+    none
+  }
+
+  output = report.text(word_count, verdict, bounds, shown_ranks, shown_intervals)
   io.with_stdout(print => print(output)) catch e {
     return complain(3, "the output is incomplete: {e}")
   }

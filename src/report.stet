@@ -1,16 +1,25 @@
 // Words the result.
 import ./bounds { Bounds, Landing, Range }
 import ./flatness { Reason, Verdict }
+import ./intervals { Intervals }
 import ./search { Fit }
 
 // `ranks` are the first and the last that were fitted, if the user chose them.
-pub fn text(word_count: Size, verdict: Verdict, bounds: Bounds, ranks: (Int, Int)? = none) -> Text {
+pub fn text(
+  word_count: Size,
+  verdict: Verdict,
+  bounds: Bounds,
+  ranks: (Int, Int)? = none,
+  intervals: Intervals? = none,
+) -> Text {
   // Every caller has to show that each pair is within the bounds that it passes here.
   proved require match verdict {
     :separated(fit) => search.is_within(fit, bounds)
     :inseparable(_, :rivals(a, b)) => search.is_within(a, bounds) and search.is_within(b, bounds)
     :inseparable(_, :too_few_words | :even_counts | :rivals_when_lifted) => true
   }
+
+  proved require if intervals is some(shown) { shown.is_within(bounds) }
 
   // An estimate is shown with the flags that are due, and no others.
   claim if verdict is :separated(fit) {
@@ -20,7 +29,9 @@ pub fn text(word_count: Size, verdict: Verdict, bounds: Bounds, ranks: (Int, Int
         + flagged(fit.exponent, bounds.exponent)
         + "\noffset: "
         + flagged(fit.offset, bounds.offset)
-        + "\nlog-likelihood: {log_likelihood(fit.cost)}\n{due_warning(fit, bounds)}"
+        + "\nlog-likelihood: {log_likelihood(fit.cost)}\n"
+        + due_intervals(intervals, bounds)
+        + due_warnings(fit, intervals, bounds)
   }
 
   // Any other report says that there's no answer, and has no lines for one.
@@ -33,7 +44,7 @@ pub fn text(word_count: Size, verdict: Verdict, bounds: Bounds, ranks: (Int, Int
   }
 
   body = match verdict {
-    :separated(fit) => estimate(fit, bounds)
+    :separated(fit) => estimate(fit, intervals, bounds)
     :inseparable(best_cost, reason) => no_estimate(best_cost, reason, bounds)
   }
 
@@ -58,12 +69,34 @@ spec fn due_flag(value: F64, range: Range) -> Str {
   ""
 }
 
-spec fn due_warning(fit: Fit, bounds: Bounds) -> Str {
-  if is_on_bound(fit.exponent, bounds.exponent) or is_on_bound(fit.offset, bounds.offset) {
-    "\nAn estimate is on a bound, so a better fit may lie beyond it.\n"
-  } else {
-    ""
+spec fn due_intervals(intervals: Intervals?, bounds: Bounds) -> [u8] {
+  shown = intervals else return ""
+  due_interval("exponent", shown.exponent, bounds.exponent)
+    + due_interval("offset", shown.offset, bounds.offset)
+}
+
+spec fn due_interval(name: Str, interval: Range, range: Range) -> [u8] {
+  if range.low == range.high { return "" }
+  "{name} interval: " + flagged(interval.low, range) + " to " + flagged(interval.high, range) + "\n"
+}
+
+spec fn due_warnings(fit: Fit, intervals: Intervals?, bounds: Bounds) -> [u8] {
+  for_estimate =
+    is_on_bound(fit.exponent, bounds.exponent) or is_on_bound(fit.offset, bounds.offset)
+  for_interval = intervals is some(shown)
+    and (ends_on_bound(shown.exponent, bounds.exponent)
+      or ends_on_bound(shown.offset, bounds.offset))
+  match (for_estimate, for_interval) {
+    (false, false) => ""
+    (true, false) => "\nAn estimate is on a bound, so a better fit may lie beyond it.\n"
+    (false, true) => "\nAn interval reaches a bound, so it may be too narrow.\n"
+    (true, true) => "\nAn estimate is on a bound, so a better fit may lie beyond it.\n"
+      + "An interval reaches a bound, so it may be too narrow.\n"
   }
+}
+
+spec fn ends_on_bound(interval: Range, range: Range) -> Bool {
+  is_on_bound(interval.low, range) or is_on_bound(interval.high, range)
 }
 
 spec fn is_on_bound(value: F64, range: Range) -> Bool {
@@ -114,19 +147,45 @@ fn rival(fit: Fit, bounds: Bounds) -> Text {
   "exponent {exponent}, offset {offset}, log-likelihood {log_likelihood(fit.cost)}"
 }
 
-fn estimate(fit: Fit, bounds: Bounds) -> Text {
+fn estimate(fit: Fit, intervals: Intervals?, bounds: Bounds) -> Text {
   lines = """
     exponent: {parameter(fit.exponent, bounds.exponent)}
     offset: {parameter(fit.offset, bounds.offset)}
     log-likelihood: {log_likelihood(fit.cost)}
 
     """
-  landings = [bounds.exponent.landing(fit.exponent), bounds.offset.landing(fit.offset)]
-  if landings.any(landing => landing is :on_lower | :on_upper) {
-    lines + "\nAn estimate is on a bound, so a better fit may lie beyond it.\n"
-  } else {
-    lines
+  lines + interval_lines(intervals, bounds) + warnings(fit, intervals, bounds)
+}
+
+fn interval_lines(intervals: Intervals?, bounds: Bounds) -> Text {
+  shown = intervals else return ""
+  interval_line("exponent", shown.exponent, bounds.exponent)
+    + interval_line("offset", shown.offset, bounds.offset)
+}
+
+fn interval_line(name: Str, interval: Range, range: Range) -> Text {
+  if range.is_fixed() { return "" }
+  "{name} interval: {parameter(interval.low, range)} to {parameter(interval.high, range)}\n"
+}
+
+fn warnings(fit: Fit, intervals: Intervals?, bounds: Bounds) -> Text {
+  var lines = ""
+  if touches_bound(fit.exponent, fit.offset, bounds) {
+    lines.add("An estimate is on a bound, so a better fit may lie beyond it.\n")
   }
+
+  if intervals is some(shown)
+      and (touches_bound(shown.exponent.low, shown.offset.low, bounds)
+        or touches_bound(shown.exponent.high, shown.offset.high, bounds)) {
+    lines.add("An interval reaches a bound, so it may be too narrow.\n")
+  }
+
+  if lines.is_empty() { lines } else { "\n{lines}" }
+}
+
+fn touches_bound(exponent: F64, offset: F64, bounds: Bounds) -> Bool {
+  bounds.exponent.landing(exponent) is :on_lower | :on_upper
+    or bounds.offset.landing(offset) is :on_lower | :on_upper
 }
 
 table flag(landing: Landing) -> Str {

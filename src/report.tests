@@ -1,5 +1,6 @@
 import ./counts
 import ./helpers { bounded }
+import ./intervals
 import ./logs
 
 const range = Range { low: -0.12345678, high: 2.0 }
@@ -65,6 +66,12 @@ test "counts and bounds of any size give a report of finite numbers" (
 
   output = text(ranking.word_count(), flatness.judge(ranking, bounds), bounds)
   expect not output.contains("NaN") and not output.contains("Infinity")
+
+  // Intervals are tried whatever the verdict, since few of these get an estimate.
+  best = search.walk_ridge(ranking, bounds).best
+  found = intervals.find(ranking, bounds, best)
+  with_intervals = text(ranking.word_count(), :separated(best), bounds, intervals: found)
+  expect not with_intervals.contains("NaN") and not with_intervals.contains("Infinity")
 
   // The proofs about the best pair leave out a NaN, which could hide among the pairs that lost.
   ridge = search.walk_ridge(ranking, bounds)
