@@ -47,7 +47,19 @@ pub fn Ranking.skipped_ranks(self) -> F64 { F64(@first_rank - 1) }
 pub fn Ranking.between(self, first: Int, last: Int) -> Ranking {
   require @first_rank <= first <= last <= @last_rank()
 
+  claim result.first_rank == first and result.last_rank() == last
+  claim identical(result.log_counts, @log_counts[first - @first_rank..last - @first_rank + 1])
+
   starting_at(first, copy @log_counts[first - @first_rank..last - @first_rank + 1])
+}
+
+// Words outside the chosen ranks leave no trace in the ranking that's fitted.
+pub proof fn other_ranks_are_ignored(a: Ranking, b: Ranking, first: Int, last: Int) {
+  require a.first_rank == 1 and b.first_rank == 1
+  require 1 <= first <= last <= min(a.word_count(), b.word_count())
+  require identical(a.log_counts[first - 1..last], b.log_counts[first - 1..last])
+
+  claim identical(a.between(first, last), b.between(first, last))
 }
 
 // Returns a ranking that has the same likelihoods, apart from rounding, and is far quicker to fit.

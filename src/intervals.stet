@@ -20,6 +20,18 @@ pub spec fn Intervals.is_within(self, bounds: Bounds) -> Bool {
 }
 
 pub fn find(ranking: Ranking, bounds: Bounds, estimate: Fit) -> Intervals {
+  proved require search.is_within(estimate, bounds)
+
+  // An interval holds its estimate, and never goes outside the bounds.
+  claim result.exponent.has(estimate.exponent) and result.offset.has(estimate.offset)
+  claim result.is_within(bounds)
+
+  // It also holds every pair that the search found to fit about equally well.
+  claim every pair in outline(ranking.condensed(), bounds, estimate.offset) {
+    result.exponent.has(bounds.exponent.snap(pair.exponent))
+      and result.offset.has(bounds.offset.snap(pair.offset))
+  }
+
   pairs = outline(ranking.condensed(), bounds, estimate.offset)
   Intervals {
     exponent: span(bounds.exponent, estimate.exponent, pairs.map(pair => pair.exponent)),
@@ -29,6 +41,11 @@ pub fn find(ranking: Ranking, bounds: Bounds, estimate: Fit) -> Intervals {
 
 // Returns the least range that holds the estimate and the values, which snap as an estimate does.
 fn span(allowed: Range, estimate: F64, values: [F64]) -> Range {
+  proved require allowed.has(estimate) and every value in values { allowed.has(value) }
+
+  claim allowed.low <= result.low <= estimate <= result.high <= allowed.high
+  claim every value in values { result.has(allowed.snap(value)) }
+
   var low = estimate, high = estimate
   for value in values {
     snapped = allowed.snap(value)
@@ -41,6 +58,8 @@ fn span(allowed: Range, estimate: F64, values: [F64]) -> Range {
 
 // Returns pairs that meet the standard, among them the furthest in each of the four directions.
 fn outline(ranking: Ranking, bounds: Bounds, best_offset: F64) -> List<Fit> {
+  claim every pair in result { search.is_within(pair, bounds) }
+
   ridge = search.walk_closely(ranking, bounds, best_offset)
   standard = Standard(ranking, ridge.best.cost)
   first = limit.ridge_end(ranking, bounds, standard, ridge.points, roots.fine)
@@ -48,7 +67,7 @@ fn outline(ranking: Ranking, bounds: Bounds, best_offset: F64) -> List<Fit> {
   between = ridge.points.filter(point => first.offset < point.offset < last.offset)
   spine: List<Fit> = [first] + between + [last]
 
-  gentle = Edge { ranking, exponents: bounds.exponent, standard, side: :gentle }
+  gentle = Edge { ranking, bounds, standard, side: :gentle }
   steep = Edge { ..gentle, side: :steep }
   (gentle.follow(spine) + steep.follow(spine)).filter(pair => standard.margin(pair.cost) >= 0.0)
 }
@@ -57,15 +76,21 @@ type Side = gentle | steep
 
 // Between two peaks there may be offsets where no exponent meets the standard. An edge follows the
 // ridge there, so that it has no gaps.
-type Edge { ranking: read Ranking, exponents: Range, standard: Standard, side: Side }
+type Edge { ranking: read Ranking, bounds: Bounds, standard: Standard, side: Side }
 
 // An edge is level where it bulges furthest, so that offset needn't be as exact as the exponent.
 const bulge_tolerance = 1e-8
 
 // Returns its pairs beside the ridge's points, and wherever it bulges furthest between two of them.
 fn Edge.follow(self, spine: [Fit]) -> List<Fit> {
+  proved require every point in spine { search.is_within(point, @bounds) }
+
+  claim every pair in result { search.is_within(pair, @bounds) }
+
   var pairs = List<Fit>(), rising: Sample? = none
   for point in spine {
+    invariant if rising is some(sample) { @bounds.offset.has(sample.at) }
+
     (pair, slope) = @at(point.offset)
     here = Sample { at: point.offset, value: slope }
     if slope < 0.0 and rising is some(before) {
@@ -83,13 +108,13 @@ fn Edge.follow(self, spine: [Fit]) -> List<Fit> {
 // exponent better. The edge then bulges further that way, whichever side it's on.
 fn Edge.at(self, offset: F64) -> (Fit, F64) {
   family = Family(@ranking, offset)
-  top = search.best_in(family, @exponents)
+  top = search.best_in(family, @bounds.exponent)
   pair = if @standard.margin(top.cost) < 0.0 {
     top
   } else {
     match @side {
-      :gentle => limit.gentlest_in(family, @exponents, @standard, top, roots.fine)
-      :steep => limit.steepest_in(family, @exponents, @standard, top, roots.fine)
+      :gentle => limit.gentlest_in(family, @bounds.exponent, @standard, top, roots.fine)
+      :steep => limit.steepest_in(family, @bounds.exponent, @standard, top, roots.fine)
     }
   }
 

@@ -158,17 +158,23 @@ fn estimate(fit: Fit, intervals: Intervals?, bounds: Bounds) -> Text {
 }
 
 fn interval_lines(intervals: Intervals?, bounds: Bounds) -> Text {
+  claim result == due_intervals(intervals, bounds)
+
   shown = intervals else return ""
   interval_line("exponent", shown.exponent, bounds.exponent)
     + interval_line("offset", shown.offset, bounds.offset)
 }
 
 fn interval_line(name: Str, interval: Range, range: Range) -> Text {
+  claim result == due_interval(name, interval, range)
+
   if range.is_fixed() { return "" }
   "{name} interval: {parameter(interval.low, range)} to {parameter(interval.high, range)}\n"
 }
 
 fn warnings(fit: Fit, intervals: Intervals?, bounds: Bounds) -> Text {
+  claim result == due_warnings(fit, intervals, bounds)
+
   var lines = ""
   if touches_bound(fit.exponent, fit.offset, bounds) {
     lines.add("An estimate is on a bound, so a better fit may lie beyond it.\n")

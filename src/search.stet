@@ -53,6 +53,8 @@ const close_step = 0.04
 // Walks the same ridge with far smaller steps around an estimate, to find the lower peaks there
 // too.
 pub fn walk_closely(ranking: Ranking, bounds: Bounds, offset: F64) -> Ridge {
+  claim every point in result.points { is_within(point, bounds) and has_own_cost(point, ranking) }
+
   close = List.filled_by(2 * close_step_count + 1, at => {
     offset_at(ranking, position_of(ranking, offset) + F64(at - close_step_count) * close_step)
   })
