@@ -30,6 +30,39 @@ pub spec fn has_own_cost(fit: Fit, ranking: Ranking) -> Bool {
   identical(fit.cost, Family(ranking, fit.offset).cost(fit.exponent))
 }
 
+// True if the likelihood still rises from a fit, toward offsets that the bounds allow. It's kept
+// apart from the code that picks the summits.
+spec fn still_rises(fit: Fit, ranking: Ranking, bounds: Bounds) -> Bool {
+  (slope_at(fit, ranking) > 0.0 and fit.offset < bounds.offset.high)
+    or (slope_at(fit, ranking) < 0.0 and fit.offset > bounds.offset.low)
+}
+
+spec fn slope_at(fit: Fit, ranking: Ranking) -> F64 {
+  Family(ranking, fit.offset).offset_slope(fit.exponent)
+}
+
+// True if the step to `grid[at]` is no better than `best`, unless the likelihood still rises from
+// it. If the ridge turned down on the way there, the peak in between is no better either. A peak is
+// never excused, since rounding leaves nearly every one with some slope.
+spec fn step_is_beaten(
+  best_cost: F64,
+  ranking: Ranking,
+  bounds: Bounds,
+  grid: [F64],
+  at: Int,
+) -> Bool {
+  step = best_in(Family(ranking, grid[at]), bounds.exponent)
+  if step.cost < best_cost and not still_rises(step, ranking, bounds) { return false }
+  if at == 0 { return true }
+
+  previous = best_in(Family(ranking, grid[at - 1]), bounds.exponent)
+  before = Sample { at: grid[at - 1], value: slope_at(previous, ranking) }
+  here = Sample { at: grid[at], value: slope_at(step, ranking) }
+  not (before.value > 0.0
+    and here.value < 0.0
+    and peak(ranking, bounds, before, here).cost < best_cost)
+}
+
 pub fn walk_ridge(ranking: Ranking, bounds: Bounds) -> Ridge {
   claim is_within(result.best, bounds) and has_own_cost(result.best, ranking)
   claim every point in result.points { is_within(point, bounds) and has_own_cost(point, ranking) }
@@ -41,8 +74,20 @@ pub fn walk_ridge(ranking: Ranking, bounds: Bounds) -> Ridge {
     every summit in result.summits { result.best.cost <= summit.cost }
   }
 
-  near_dips = offsets_near_dips(ranking.condensed(), bounds)
-  walk(ranking, bounds, offset_grid(ranking, bounds.offset, near_dips))
+  // That list of summits leaves none out: these two claims don't depend on it.
+  claim every point in result.points {
+    not (point.cost < result.best.cost) or still_rises(point, ranking, bounds)
+  }
+
+  claim every at in 0..steps_of(ranking, bounds).size {
+    step_is_beaten(result.best.cost, ranking, bounds, steps_of(ranking, bounds), at)
+  }
+
+  walk(ranking, bounds, steps_of(ranking, bounds))
+}
+
+fn steps_of(ranking: Ranking, bounds: Bounds) -> List<F64> {
+  offset_grid(ranking, bounds.offset, offsets_near_dips(ranking.condensed(), bounds))
 }
 
 // An estimate has no rivals, so any pair that fits about as well is within a factor of 4 of it in
@@ -74,6 +119,12 @@ fn walk(ranking: Ranking, bounds: Bounds, grid: [F64]) -> Ridge {
     every summit in result.summits { result.best.cost <= summit.cost }
   }
 
+  claim every point in result.points {
+    not (point.cost < result.best.cost) or still_rises(point, ranking, bounds)
+  }
+
+  claim every at in 0..grid.size { step_is_beaten(result.best.cost, ranking, bounds, grid, at) }
+
   var points = List<Fit>(), summits = List<Fit>(), rising: Sample? = none
   for at, offset in grid {
     invariant if at == 0 {
@@ -87,6 +138,25 @@ fn walk(ranking: Ranking, bounds: Bounds, grid: [F64]) -> Ridge {
     invariant every point in points { is_within(point, bounds) and has_own_cost(point, ranking) }
     invariant every point in summits { is_within(point, bounds) and has_own_cost(point, ranking) }
     invariant if rising is some(sample) { bounds.offset.has(sample.at) }
+    invariant if at > 0 {
+      slope = slope_at(best_in(Family(ranking, grid[at - 1]), bounds.exponent), ranking)
+      if slope > 0.0 {
+        identical(rising, Sample { at: grid[at - 1], value: slope })
+      } else {
+        rising is none
+      }
+    }
+
+    // Whatever beats the summits so far also beats the steps and peaks so far.
+    invariant every point in points {
+      still_rises(point, ranking, bounds) or any summit in summits { identical(summit, point) }
+    }
+
+    invariant every cost: F64 {
+      if every summit in summits { not (summit.cost < cost) } {
+        every earlier in 0..at { step_is_beaten(cost, ranking, bounds, grid, earlier) }
+      }
+    }
 
     (fit, slope) = ridge_point(ranking, bounds.exponent, offset)
     here = Sample { at: offset, value: slope }
