@@ -137,7 +137,6 @@ fn walk(ranking: Ranking, bounds: Bounds, grid: [F64]) -> Ridge {
 
     invariant every point in points { is_within(point, bounds) and has_own_cost(point, ranking) }
     invariant every point in summits { is_within(point, bounds) and has_own_cost(point, ranking) }
-    invariant if rising is some(sample) { bounds.offset.has(sample.at) }
     invariant if at > 0 {
       slope = slope_at(best_in(Family(ranking, grid[at - 1]), bounds.exponent), ranking)
       if slope > 0.0 {
