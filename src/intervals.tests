@@ -32,6 +32,13 @@ test "later ranks have the intervals that the first would, with the offset lower
   expect is_about(found.exponent, 0.93174, 1.078231) and is_about(found.offset, -0.306529, 0.355873)
 }
 
+test "with the exponent fixed, the offset's interval is narrower" {
+  bounds = bounded(exponents: (1.0, 1.0))
+  found = intervals_of(ranked(sample), bounds)
+  expect 1.9 < found.offset.low and found.offset.high < 2.1
+  expect_plain_intervals(sample, bounds)
+}
+
 test "an end that's a hair inside a bound lands on it" {
   high = intervals_of(ranked(sample), bounded(offsets: (2.0, 2.0))).exponent.high + 1e-9
   expect intervals_of(ranked(sample), bounded((0.0, high), (2.0, 2.0))).exponent.high == high

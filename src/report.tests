@@ -82,3 +82,16 @@ test "counts and bounds of any size give a report of finite numbers" (
   rounding = 1e-14 * (1000.0 + max(ranking.log_total, ridge.best.cost.abs()))
   expect ridge.points.all(point => point.cost >= ridge.best.cost - rounding)
 }
+
+test "extreme counts and bounds give finite numbers for later ranks too" {
+  huge = "1{"0".repeat(400)}"
+  input = each("9\n5\n1", "7\n0\n0", "{huge}\n1\n1", "{huge}\n{huge}\n0")
+  exponents = each((0.0, F64.max_value()), (1e300, F64.max_value()), (0.0, 1e-300))
+  offsets = each(((-1.0).nextafter(0.0), 1.0), (1e306, F64.max_value()))
+  ranking = counts.parse("{huge}\n{huge}\n{input}", :word_first).between(3, 5)
+  bounds = bounded(exponents, offsets)
+  best = search.walk_ridge(ranking, bounds).best
+  output = text(5, flatness.judge(ranking, bounds), bounds)
+    + text(5, :separated(best), bounds, (3, 5), intervals.find(ranking, bounds, best))
+  expect not output.contains("NaN") and not output.contains("Infinity")
+}
