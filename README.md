@@ -1,6 +1,6 @@
 # zipf-fit
 
-Fits a Zipf-Mandelbrot curve to word counts by maximum likelihood, and says when the counts can't separate its two parameters. The word at rank r gets a probability in proportion to 1 / (r + offset) ^ exponent, normalized over the listed ranks.
+Fits a Zipf-Mandelbrot curve to word counts by maximum likelihood, and says when the counts can't separate its two parameters. The word at rank r gets a probability in proportion to 1 / (r + offset) ^ exponent, normalized over the ranks that are fitted.
 
 ## Running it
 Build it with `stet release -o out/zipf-fit`. Then give it a file, or standard input:
@@ -28,20 +28,53 @@ Each line is a word and its count with spaces or tabs between, or just a count. 
 |-|-|-|
 | `--min-exponent`, `--max-exponent` | 0 and 10 | 0 or more |
 | `--min-offset`, `--max-offset` | 0 and 1000 | more than -1 |
+| `--min-rank`, `--max-rank` | 1 and the last | the ranks to fit, both included |
+| `--intervals` | | print a 95% interval for each estimate |
 | `--count-first` | | each count comes before its word |
 
 An estimate that lands on a bound is flagged. To fix a parameter, give it equal bounds. The log-likelihood is the sum of count × ln(probability), without the multinomial coefficient.
 
-It exits with 0 for either kind of report, 1 for bad counts, 2 for bad options or a file that can't be read, and 3 if the output can't be written, or 141 if that's because a pipe was closed. A million different words take about 10 seconds.
+It exits with 0 for either kind of report, 1 for bad counts, a rank past the last word or chosen ranks whose counts are all 0, 2 for bad options or a file that can't be read, and 3 if the output can't be written, or 141 if that's because a pipe was closed. A million different words take about 10 seconds.
+
+## Comparing two texts
+A longer text has more rare words, and they move the exponent. So fit the same ranks of both texts, with the same bounds, and ask for intervals:
+
+    for text in first.txt second.txt; do
+      tr -s '[:space:]' '\n' < "$text" | grep . | sort | uniq -c |
+        out/zipf-fit --count-first --max-rank 200 --intervals
+    done
+
+Each report then looks like this one:
+
+    $ printf '%s\n' 92400 69300 55440 46200 39600 34650 7 1 | out/zipf-fit --max-rank 6 --intervals
+    words: 8
+    ranks: 1 to 6
+    exponent: 1
+    offset: 2
+    log-likelihood: -585235.7747
+    exponent interval: 0.93174 to 1.078231
+    offset interval: 1.693471 to 2.355873
+
+If the two texts' intervals overlap widely, the difference could be chance. Don't compare their log-likelihoods, which grow with the length of the text.
+
+**These 95% intervals are too narrow for running text.** They assume independent words, known ranks and a curve that suits the counts. Real words come in bursts, their ranks are taken from the same counts, and no text follows the curve exactly. So a gap between two intervals doesn't by itself show that the texts differ.
+
+Every line is still read, checked and ranked, and `words:` counts them all. Only the chosen ranks are fitted, even if that splits a tie. They keep their numbers, so with `--min-rank 11` the first weight is 1 / (11 + offset) ^ exponent. The probabilities, the log-likelihood and every test for flatness see those ranks alone.
+
+An interval runs from a parameter's lowest value to its highest, among all the pairs within your bounds that fit about equally well. If those lie around several peaks, it spans them all. Its ends are rounded and flagged as estimates are, and the report warns if one is on a bound. A fixed parameter has no interval, and nor does a report with no estimate.
 
 ## How it decides
-**The search.** Each offset has one best exponent, which is found as the root of the likelihood's slope. The search steps through the offsets, by at most a factor of 1.5 in 1 + offset, and climbs every peak that it passes. The answer is the best *summit*, which is a peak or a bound that the likelihood rises to. A step can cross a dip and a peak together, so the search looks for a dip on both sides of each summit, and takes smaller steps if there is one. It can still miss a peak whose 1 + offset is within about a thousandth of a summit's. Sums are done in logarithms, scaled by the largest term. The look for dips and the search with lifted bounds, below, replace each long run of ranks with twenty weighted points that give the same sums apart from rounding, so they add little time.
+Below, *first* is the first rank that's fitted, which is 1 unless you give `--min-rank`.
+
+**The search.** Each offset has one best exponent, which is found as the root of the likelihood's slope. The search steps through the offsets, by at most a factor of 1.5 in first + offset, and climbs every peak that it passes. The answer is the best *summit*, which is a peak or a bound that the likelihood rises to. A step can cross a dip and a peak together, so the search looks for a dip on both sides of each summit, and takes smaller steps if there is one. It can still miss a peak whose first + offset is within about a thousandth of a summit's. Sums are done in logarithms, scaled by the largest term. The look for dips and the search with lifted bounds, below, replace each long run of ranks with twenty weighted points that give the same sums apart from rounding, so they add little time.
 
 **Flatness.** A pair fits *about equally well* if its log-likelihood is within 1.92 of the best, which is the usual 95% likelihood-ratio limit. That is widened by the rounding error, which only matters for huge counts. There's no estimate if any of these holds:
-- Two such pairs within the bounds are *quite different*: one's exponent is at least twice the other's and 0.25 higher, or its 1 + offset is at least four times the other's. It finds the lowest and highest such offsets, and then searches all the offsets between them for quite different exponents. It finds those limits to about a millionth, so it can miss pairs that pass the test by less than that.
+- Two such pairs within the bounds are *quite different*: one's exponent is at least twice the other's and 0.25 higher, or its first + offset is at least four times the other's. It finds the lowest and highest such offsets, and then searches all the offsets between them for quite different exponents. It finds those limits to about a millionth, so it can miss pairs that pass the test by less than that.
 - Both parameters are free, and the same test finds quite different pairs with the upper bounds *lifted*: each is raised to 1,000,000,000 if it's lower, and the lower bounds are kept. It measures from the best pair within those bounds. The report then shows no pair, and gives the best log-likelihood within your own bounds.
 - Both parameters are free, and equal probabilities fit about as well as any probabilities could.
-- There are no more words than free parameters.
+- No more words are fitted than there are free parameters.
+
+**Intervals** use that same limit, so counts that total more than about a billion get slightly wider ones for the rounding error. The offsets are searched again on the weighted points, in steps of about 4% in first + offset near the estimate. A lower peak can be missed if it shares such a step with a dip.
 
 **The limit of lifting.** Nothing is tried below your lower bounds, or above 1,000,000,000 unless your own bound is higher. So a lower bound can still hide quite different pairs, and so can that billion. With enough words or large enough counts, even nearly flat ones tell an offset of a billion from a quarter of that. They then get an estimate within your bounds, flagged if it's on one.
 
@@ -51,12 +84,14 @@ The test treats the words of the text as independent draws, and their ranks as k
 
 ## What's proved, and what's tested
 Proved, for every run that doesn't panic or go on forever:
-- **From the options to the output.** The counts that were read are judged within exactly the bounds that the options give. A run that reads them and exits with 0 has printed the report of that verdict, and nothing else. A run exits with another code only if its options, its file or its counts were refused, or it couldn't write.
+- **From the options to the output.** Exactly the ranks that the options choose are judged, within exactly the bounds that they give. A run that reads its counts and exits with 0 has printed the report of that verdict, and nothing else. It counts all the words listed, names the ranks just if you chose them, and has that estimate's intervals just if you asked for them. A run exits with another code only if its options, its file, its counts or its ranks were refused, or it couldn't write.
 - **Ranking.** There's one rank for each line that isn't blank. Ranking keeps every count that it's given, and puts them in order from most to least, provided that none is a NaN.
-- **The estimate** is the search's best pair, and the log-likelihood is worked out for that pair, before it's rounded. The search tries both of the offset's bounds, and none of the summits that it lists is better than its answer, provided that no log-likelihood is a NaN.
+- **Chosen ranks.** Two rankings that have the same counts at the chosen ranks give exactly the same data to the verdict and the intervals, whatever their other words are.
+- **The estimate** is the search's best pair, and the log-likelihood is worked out for that pair, before it's rounded. The search tries both of the offset's bounds, and no step that it takes is better than its answer, unless the likelihood still rises from that step toward an offset within your bounds. Wherever the likelihood rises at one step and falls at the next, the peak that's found between them is no better than the answer either. A NaN counts as neither better nor worse.
 - **The verdict.** There's an estimate only if the search found no rival pairs within your bounds, whether or not a parameter is fixed, and there are more words than free parameters. With neither fixed, the search with lifted bounds found none either, and the counts weren't judged to be even. An estimate is withheld only for one of those reasons, and the verdict names one that holds.
 - **Lifting** raises each upper bound to 1,000,000,000 if it's lower, and changes nothing else.
-- **Bounds and flags.** Every pair that's shown is within your bounds. A value is printed as on its lower bound, on its upper bound or fixed exactly when it is, and rounding never moves it onto a bound, off one or past one. An estimate has the closing warning exactly when a parameter that isn't fixed is on a bound.
+- **Intervals.** An interval holds its estimate, and never goes outside your bounds. It holds every pair that its search returns, after an end that's very near a bound is moved onto it. That the search returns the furthest pairs that fit about equally well, and none that fit worse, is only tested.
+- **Bounds and flags.** Every pair that's shown is within your bounds. A value is printed as on its lower bound, on its upper bound or fixed exactly when it is, and rounding never moves it onto a bound, off one or past one. That goes for the ends of intervals too. The warning about an estimate is printed exactly when a parameter that isn't fixed is on a bound, and the one about an interval exactly when an end that's shown is.
 
 Checked on every call, and proved to be:
 - Before they're rounded, two rivals that are shown are quite different, by the factors above, and the likelihood-ratio test rejects neither.
@@ -64,6 +99,8 @@ Checked on every call, and proved to be:
 The proofs stop at the arithmetic. They take the program's own log-likelihood, its limit of 1.92 and its test for even counts as given, and don't say that a search finds all that there is. So these are only tested:
 - That the log-likelihood is right, and that no pair within the bounds is more likely, even if there are two peaks, or a bound is close to a peak or a dip. These are compared with the plain formula on generated counts and bounds, and with curves whose parameters are known.
 - That no rivals are missed. Generated counts are scaled to the point where they gain an estimate, and both sides of it are compared with the plain formula. Other tests sit on the edges of 2, 0.25, 4 and 1.92.
-- That the weighted points give the same sums and the same verdict as the ranks that they replace, and keep lifting cheap.
+- That an interval's ends are right, and that it leaves out no pair that fits about equally well. The plain formula is tried just inside and outside each end, on generated counts and bounds, and on ridges with two peaks.
+- That chosen ranks get the weights of their own numbers, and that only the ranks that should be are refused.
+- That the weighted points give the same sums and the same verdict as the ranks that they replace, and keep lifting and intervals cheap.
 - That nothing overflows, underflows or gives a NaN, with counts of thousands of digits and bounds up to the largest float.
 - Turning text into counts and options, and accepting all that are valid, the digits that are printed, moving an estimate onto a bound that it's very near, the wording of the reasons that show no pair, and which failure gets which exit code.
