@@ -74,7 +74,7 @@ Below, *first* is the first rank that's fitted, which is 1 unless you give `--mi
 - Both parameters are free, and equal probabilities fit about as well as any probabilities could.
 - No more words are fitted than there are free parameters.
 
-**Intervals** use that same limit, so counts that total more than about a billion get slightly wider ones for the rounding error. The offsets are searched again on the weighted points, in steps of about 4% in first + offset near the estimate. A lower peak can be missed if it shares such a step with a dip.
+**Intervals** use that same limit, rounding error included. That starts to widen them in the sixth place at about a billion words, and beyond some trillions it alone sets their width. The offsets are searched again on the weighted points, in steps of about 4% in first + offset near the estimate. A lower peak can be missed if it shares such a step with a dip.
 
 **The limit of lifting.** Nothing is tried below your lower bounds, or above 1,000,000,000 unless your own bound is higher. So a lower bound can still hide quite different pairs, and so can that billion. With enough words or large enough counts, even nearly flat ones tell an offset of a billion from a quarter of that. They then get an estimate within your bounds, flagged if it's on one.
 
