@@ -1,7 +1,7 @@
 # Notes
 
 ## Open questions about the spec
-None.
+- Should a report with no estimate have expected counts in its table? It has them, since only a refused run goes without a table. They come from the best pair within the bounds, as `best log-likelihood` does. That pair isn't printed as the answer, and pairs that fit about equally well give much the same counts, so I take rule 4 to hold. But a table that's saved alone doesn't say that there was no estimate.
 
 ## Rules that must always hold
 1. Every word I list is ranked, from most to least common, whatever order I give them in.
@@ -13,12 +13,16 @@ None.
 7. An estimate that's on a bound is flagged, and no other is.
 8. Once ranked, words outside my chosen ranks have no effect on the verdict, the estimates, the intervals or the log-likelihood.
 9. An interval holds its estimate and, apart from rounding, every pair within my bounds that fits about equally well. It never goes outside my bounds.
+10. Each row of the table has a word's own count, and no row has a higher count than the row above it.
+11. Apart from rounding, the table's expected counts add up to the observed ones.
+12. Asking for the table changes nothing in the report above it.
 
 ## Other rules
 - Words are compared byte for byte, so `The` and `the` are two words.
 - A word that's listed twice is refused.
 - Lifting the upper bounds may at most double the time that an ordinary text takes.
 - With `--intervals`, an ordinary text may take three times as long as without.
+- With `--table`, an ordinary text may take twice as long as without.
 - Lower bounds aren't lifted, and a best pair on a lifted bound doesn't itself withhold an estimate.
 - The report says that the two "can't be separated" even when one of them is fixed.
 - A rank may have any number of digits, so a huge one is past the last word, and isn't a bad option.
@@ -28,3 +32,4 @@ None.
 - A parameter whose bounds are equal is marked as fixed, and not as on a bound.
 - An estimate or an interval's end that's within 1e-9 × (1 + bound) of a bound is moved onto it, and flagged, whichever ranks are chosen.
 - Parameters and the ends of intervals are rounded to six places, unless they're on a bound or rounding would put them on or past one. An offset below -0.9 gets more places, to keep six significant digits of 1 + offset. A log-likelihood has four places, or ten significant digits from a billion up.
+- An expected count that rounds up to a billion is printed as `1.000000000e9`, and one that's too small for two places as `0.00`.
