@@ -1,4 +1,5 @@
 // Reads word counts and ranks them. A count is held as its logarithm, so it can be of any size.
+import ./entries { Entry }
 import ./logs
 import ./tail { Tail }
 
@@ -94,6 +95,13 @@ pub fn parse(input: [u8], layout: Layout) -> Ranking {
   Ranking(take tally.log_counts)
 }
 
+// Returns what each line says, in an input that `parse` has accepted. It's a second pass, so that a
+// run without a table doesn't have to keep these.
+pub fn entries_in(input: [u8], layout: Layout) -> List<Entry> {
+  body = input.strip_prefix(byte_order_mark) else input
+  body.split('\n').filter_map(line => entry_in(line, layout) catch _ { panic("parse accepted it") })
+}
+
 spec fn filled_lines(lines: [[u8]]) -> Int {
   lines.count(line => line.words().remaining().size > 0)
 }
@@ -118,21 +126,28 @@ fn Tally.add_line(edit self, line: [u8], layout: Layout) {
     }
   }
 
-  match line.words().list() {
-    [] => {}
-    [digits] => {
-      if not @words.is_empty() { fail LineProblem.mixed_lines }
-      @log_counts.push(log_of_count(digits))
-    }
-    [first, second] => {
-      if @words.size != @log_counts.size { fail LineProblem.mixed_lines }
-      (word, digits) = if layout == :word_first { (first, second) } else { (second, first) }
-      log_count = log_of_count(digits)
-      if @words.has(word) { fail LineProblem.repeated_word }
-      @words.add(word)
-      @log_counts.push(log_count)
-    }
-    else => fail LineProblem.too_many_fields
+  entry = entry_in(line, layout) else return
+  if entry.word.is_empty() {
+    if not @words.is_empty() { fail LineProblem.mixed_lines }
+    @log_counts.push(log_of_count(entry.digits))
+  } else {
+    if @words.size != @log_counts.size { fail LineProblem.mixed_lines }
+    log_count = log_of_count(entry.digits)
+    if @words.has(entry.word) { fail LineProblem.repeated_word }
+    @words.add(entry.word)
+    @log_counts.push(log_count)
+  }
+}
+
+// Returns none for a blank line.
+fn entry_in(line: [u8], layout: Layout) -> Entry? {
+  var fields = line.words()
+  first = try fields.next()
+  second = fields.next() else return Entry { word: "", digits: first }
+  if fields.next() is not none { fail LineProblem.too_many_fields }
+  match layout {
+    :word_first => Entry { word: first, digits: second }
+    :count_first => Entry { word: second, digits: first }
   }
 }
 
