@@ -3,7 +3,9 @@ import cli
 import io
 import system
 import ./bounds { Bounds, Exponent, Offset, Range }
+import ./count_table
 import ./counts
+import ./entries
 import ./flatness
 import ./intervals
 import ./ranks { Rank }
@@ -21,6 +23,7 @@ data Options {
   min_rank: Rank?,                // the first rank to fit (1 if left out)
   max_rank: Rank?,                // the last rank to fit (the last word's if left out)
   intervals: Bool,                // print a 95% interval for each estimate
+  table: Bool,                    // print each rank's count beside the curve's
   count_first: Bool,              // each count comes before its word, as from uniq -c
 }
   where min_exponent <= max_exponent, "--min-exponent is above --max-exponent",
@@ -163,7 +166,17 @@ fn main() -> u8 {
   }
 
   output = report.text(word_count, verdict, bounds, shown_ranks, shown_intervals)
-  io.with_stdout(print => print(output)) catch e {
+  appendix: List<u8> = if options.table {
+    ranked = entries.ranked(counts.entries_in(input, layout))
+    concat(["\n", count_table.bytes(ranked, ranking, verdict.best_curve())])
+  } else {
+    []
+  }
+
+  io.with_stdout(print => {
+    print(output)
+    print(appendix)
+  }) catch e {
     return complain(3, "the output is incomplete: {e}")
   }
 

@@ -417,3 +417,160 @@ test "a report with no estimate has no intervals" with scenarios {
     ])
   })
 }
+
+test "--table adds a row for each word" with scenarios {
+  input = "of 69300\nthe 92400\nand 55440\nto 46200\nin 34650\na 39600\n"
+  with_tool(() => {
+    expect run_command("--table", input: input) == printed([
+      "words: 6",
+      "exponent: 1",
+      "offset: 2",
+      "log-likelihood: -585235.7747",
+      "",
+      "rank\tword\tobserved\texpected",
+      "1\tthe\t92400\t92400.00",
+      "2\tof\t69300\t69300.00",
+      "3\tand\t55440\t55440.00",
+      "4\tto\t46200\t46200.00",
+      "5\ta\t39600\t39600.00",
+      "6\tin\t34650\t34650.00",
+    ])
+  })
+}
+
+test "a table of bare counts has no column for words" with scenarios {
+  input = "2100\n09000\n4400\n1250\n3150\n1600\n960\n"
+  with_tool(() => {
+    expect run_command("--table", input: input) == printed([
+      "words: 7",
+      "exponent: 1.475193",
+      "offset: 0.785313",
+      "log-likelihood: -37446.3329",
+      "",
+      "rank\tobserved\texpected",
+      "1\t9000\t8940.03",
+      "2\t4400\t4638.65",
+      "3\t3150\t2950.22",
+      "4\t2100\t2087.70",
+      "5\t1600\t1577.93",
+      "6\t1250\t1247.21",
+      "7\t960\t1018.27",
+    ])
+  })
+}
+
+test "the table has just the chosen ranks, even if they split a tie" with scenarios {
+  arguments = "--table --min-rank 3 --max-rank 8"
+  input = "in 315000\nthe 2000000\nwith 252000\nit 900\nand 504000\nthat 252000\nof 510000\n"
+    + "a 360000\nwas 0\nis 280000\nto 420000\n"
+  with_tool(() => {
+    expect run_command(arguments, input: input) == printed([
+      "words: 11",
+      "ranks: 3 to 8",
+      "exponent: 1",
+      "offset: 2",
+      "log-likelihood: -3757422.2037",
+      "",
+      "rank\tword\tobserved\texpected",
+      "3\tand\t504000\t504000.00",
+      "4\tto\t420000\t420000.00",
+      "5\ta\t360000\t360000.00",
+      "6\tin\t315000\t315000.00",
+      "7\tis\t280000\t280000.00",
+      "8\tthat\t252000\t252000.00",
+    ])
+  })
+}
+
+test "the table comes after the intervals and the warnings" with scenarios {
+  arguments = "--table --intervals --max-offset 1"
+  input = "92400\n69300\n55440\n46200\n39600\n34650\n"
+  with_tool(() => {
+    expect run_command(arguments, input: input) == printed([
+      "words: 6",
+      "exponent: 0.775613",
+      "offset: 1 (on its upper bound)",
+      "log-likelihood: -585265.5926",
+      "exponent interval: 0.767419 to 0.783232",
+      "offset interval: 0.975866 to 1 (on its upper bound)",
+      "",
+      "An estimate is on a bound, so a better fit may lie beyond it.",
+      "An interval reaches a bound, so it may be too narrow.",
+      "",
+      "rank\tobserved\texpected",
+      "1\t92400\t93500.04",
+      "2\t69300\t68270.51",
+      "3\t55440\t54617.16",
+      "4\t46200\t45937.19",
+      "5\t39600\t39879.57",
+      "6\t34650\t35385.53",
+    ])
+  })
+}
+
+test "equal counts are in byte order, and a count of 0 has its row" with scenarios {
+  arguments =
+    "--table --count-first --min-exponent 1 --max-exponent 1 " + "--min-offset 0 --max-offset 0"
+  input = "     20 été\n     20 and\n      0 none\n     67 the\n     20 zoo\n     20 The\n"
+  with_tool(() => {
+    expect run_command(arguments, input: input) == printed([
+      "words: 6",
+      "exponent: 1 (fixed by its bounds)",
+      "offset: 0 (fixed by its bounds)",
+      "log-likelihood: -227.4748",
+      "",
+      "rank\tword\tobserved\texpected",
+      "1\tthe\t67\t60.00",
+      "2\tThe\t20\t30.00",
+      "3\tand\t20\t20.00",
+      "4\tzoo\t20\t15.00",
+      "5\tété\t20\t12.00",
+      "6\tnone\t0\t10.00",
+    ])
+  })
+}
+
+test "an expected count of a billion or more has ten significant digits" with scenarios {
+  arguments = "--table --min-exponent 1 --max-exponent 1 --min-offset 0 --max-offset 0"
+  input = "of 587654321\nthe 1234567891\nand 377777788\n"
+  with_tool(() => {
+    expect run_command(arguments, input: input) == printed([
+      "words: 3",
+      "exponent: 1 (fixed by its bounds)",
+      "offset: 0 (fixed by its bounds)",
+      "log-likelihood: -2.155861024e9",
+      "",
+      "rank\tword\tobserved\texpected",
+      "1\tthe\t1234567891\t1.200000000e9",
+      "2\tof\t587654321\t600000000.00",
+      "3\tand\t377777788\t400000000.00",
+    ])
+  })
+}
+
+test "a run that's refused prints no table" with scenarios {
+  with_tool(() => {
+    expect run_command("--table", input: "the 900\nof 400\nthe 200\n")
+      == refused(1, "line 3: this word was listed already")
+    expect run_command("--table", input: "the 1 000\n")
+      == refused(1, "line 1: expected one word and one count")
+    expect run_command("counts --table --max-rank 7")
+      == refused(1, "a chosen rank is past the last word (words: 6)")
+  })
+}
+
+test "a report with no estimate has its table, and still shows no pair" with scenarios {
+  with_tool(() => {
+    expect run_command("--table", input: "of 10\nthe 30\n") == printed([
+      "words: 2",
+      "best log-likelihood: -22.4934",  // 30 * ln(3/4) + 10 * ln(1/4)
+      "",
+      no_answer,
+      "There are too few words. A fit needs one more than it has free parameters.",
+      "",
+      "rank\tword\tobserved\texpected",
+      "1\tthe\t30\t30.00",
+      "2\tof\t10\t10.00",
+    ])
+  })
+}

@@ -230,15 +230,20 @@ fn shortened(value: F64) -> F64 {
   value
 }
 
-// Prints -e^cost. A large one is worked out from its logarithm, since it may not fit in a float.
+// Prints -e^cost.
 fn log_likelihood(cost: F64) -> Text {
-  decades = cost / 10.0.ln()
-  if decades < 9.0 {
+  if cost / 10.0.ln() < 9.0 {
     size = cost.exp().to_fixed(4)
     return if size == "0.0000" { size } else { "-{size}" }
   }
 
+  "-{scientific(cost)}"
+}
+
+// Prints ten significant digits of a number from its logarithm, since it may not fit in a float.
+pub fn scientific(log_value: F64) -> Text {
+  decades = log_value / 10.0.ln()
   power = decades.floor()
   digits = 10.0.pow(decades - power).to_fixed(9)
-  if digits == "10.000000000" { "-1.000000000e{power + 1.0}" } else { "-{digits}e{power}" }
+  if digits == "10.000000000" { "1.000000000e{power + 1.0}" } else { "{digits}e{power}" }
 }
