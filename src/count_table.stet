@@ -9,7 +9,7 @@ pub fn bytes(ranked: [Entry], fitted: Ranking, curve: Curve) -> List<u8> {
   var output = copy header(ranked[0]).bytes
   for at, log_expected in curve.log_expected_counts(fitted) {
     rank = fitted.first_rank + at
-    output.extend(row(rank, ranked[rank - 1], log_expected))
+    add_row(edit output, rank, ranked[rank - 1], log_expected)
   }
 
   output
@@ -23,14 +23,20 @@ fn header(first: Entry) -> Str {
   }
 }
 
-fn row(rank: Int, entry: Entry, log_expected: F64) -> List<u8> {
-  after_word = if entry.word.is_empty() { "" } else { "\t" }
-  concat(["{rank}\t", entry.word, after_word, entry.count(), "\t{expected(log_expected)}\n"])
+fn add_row(edit output: List<u8>, rank: Int, entry: Entry, log_expected: F64) {
+  output.extend("{rank}\t")
+  if not entry.word.is_empty() {
+    output.extend(entry.word)
+    output.push('\t')
+  }
+
+  output.extend(entry.count())
+  output.extend("\t{expected(log_expected)}\n")
 }
 
 // A count that rounds to a billion is shown as one, since an exact billion may come back from its
 // logarithm a little short.
 fn expected(log_count: F64) -> Text {
-  if log_count >= 999_999_999.994_99.ln() { return report.scientific(log_count) }
-  log_count.exp().to_fixed(2)
+  count = log_count.exp().round_to(2)
+  if count < 1e9 { count.to_fixed(2) } else { report.scientific(log_count) }
 }

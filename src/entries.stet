@@ -12,6 +12,9 @@ pub fn Entry.count(self) -> [u8] {
 
 // Orders entries from most to least common, and those with equal counts by their words' bytes.
 pub fn ranked(take entries: List<Entry>) -> List<Entry> {
+  // These two sorts are far quicker than the last, and leave it nothing to move but huge counts.
+  entries.sort_by(entry => entry.word)
+  entries.sort_by_int(entry => -(entry.digits.parse_digits(10) else Int.max_value()))
   entries.sort_with((a, b) => outranks(a, b))
   entries
 }

@@ -1,0 +1,37 @@
+#!/bin/sh
+# Runs the built program, $PROGRAM, with --table on large vocabularies.
+set -eu
+export LC_ALL=C
+
+# Most counts are tied, and the lines are in no useful order. No word is valid UTF-8.
+text() {
+  awk -v words="$1" 'BEGIN {
+    for (line = 1; line <= words; line++) {
+      rank = 1 + (line * 7919) % words
+      printf "%x\351 %.0f\n", (line * 104729) % words, 3 * words / (rank + 2.7) ^ 1.1
+    }
+  }'
+}
+
+# The table is cut out as README.md says, and has to be in the order that `sort` gives.
+text 1000000 > counts
+"$PROGRAM" counts --table > out
+sed -n '/^rank[[:blank:]]/,$p' out > table
+sort -k2,2nr -k1,1 counts | awk '{ print NR "\t" $1 "\t" $2 }' > sorted
+tail -n +2 table | cut -f 1-3 | cmp - sorted
+
+# A million roundings to two places mostly cancel out.
+awk 'NR > 1 { gap += $4 - $3 } END { if (gap * gap > 100 * 100) { print "off by " gap; exit 1 } }' table
+
+milliseconds() {
+  start=$(date +%s%N)
+  for _ in 1 2 3 4 5 6 7 8 9 10; do "$PROGRAM" counts "$@" > out; done
+  echo $((($(date +%s%N) - start) / 1000000))
+}
+
+# The table may double the time that an ordinary text takes. Here it adds less than a tenth.
+text 10000 > counts
+plain=$(milliseconds)
+with=$(milliseconds --table)
+[ "$(wc -l < out)" -eq 10006 ] || { echo "a text got: $(head out)"; exit 1; }
+[ "$with" -le $((plain * 2)) ] || { echo "plain: $plain ms, with the table: $with ms"; exit 1; }
