@@ -1,6 +1,10 @@
 // These tests run the real main on a simulated machine.
+import math
 import server/scenarios { CommandResult, run_command, start_command }
-import ./helpers { SmallBounds, SmallCounts, floats, pairs_within, plain_log_likelihood }
+import ./helpers {
+  SmallBounds, SmallCounts, floats, pairs_within, plain_log_likelihood, ranked_from,
+}
+import ./search
 
 // Exactly 277200 / (rank + 2) ^ 1, out of order.
 const sample = "of 69300\nthe 92400\nand 55440\nto 46200\nin 34650\na 39600\n"
@@ -572,5 +576,56 @@ test "a report with no estimate has its table, and still shows no pair" with sce
       "1\tthe\t30\t30.00",
       "2\tof\t10\t10.00",
     ])
+  })
+}
+
+test "the table follows the same report, and agrees with the plain formula" (
+  counts: SmallCounts,
+  small: SmallBounds,
+  skips_first: Bool,
+  is_long: Bool,
+) with scenarios {
+  // Short texts mostly get no estimate, and long ones mostly do.
+  values = counts.map(count => count * if is_long { 1000 } else { 1 })
+  listed = List.filled_by(values.size, at => (values[at], "w{at}"))
+  lines = listed.map(((count, word)) => "{word} {count}\n").join("")
+  (first, input) = if skips_first { (2, "{lines}top 9000000\n") } else { (1, lines) }
+  bounds = small.bounds()
+  arguments = "--min-exponent {bounds.exponent.low} --max-exponent {bounds.exponent.high} "
+    + "--min-offset {bounds.offset.low} --max-offset {bounds.offset.high} "
+    + "--intervals --min-rank {first}"
+
+  best = search.walk_ridge(ranked_from(first, values.map(count => F64(count))), bounds).best
+  weights = List.filled_by(values.size, at => (F64(first + at) + best.offset).pow(-best.exponent))
+  with_tool(() => {
+    plain = run_command(arguments, input: input).stdout
+    output = run_command("{arguments} --table", input: input).stdout
+    heading = "{plain}\nrank\tword\tobserved\texpected\n"
+    expect output.starts_with(heading)
+
+    rows = output.trim_prefix(heading).lines()
+    expect rows.size == listed.size
+    for at, (count, word) in listed.sorted_by(pair => (-pair.0, pair.1[..])) {
+      (expected, _) = field(rows[at], "{first + at}\t{word}\t{count}\t") else panic("wrong row")
+      expect expected.is_near(F64(values.sum()) * weights[at] / math.sum(weights), 0.005_001)
+    }
+  })
+}
+
+test "huge counts are shown in full, in their exact order" with scenarios {
+  zeros = "0".repeat(400)
+  arguments = "--table --min-rank 2 --min-exponent 1 --max-exponent 1 --max-offset 0"
+  with_tool(() => {
+    output = run_command(arguments, input: "a 005{zeros}1\nc 5{zeros}3\nb 5{zeros}2\n").stdout
+    expect output.ends_with(
+      "expected\n2\tb\t5{zeros}2\t6.000000000e401\n3\ta\t5{zeros}1\t4.000000000e401\n"
+    )
+  })
+}
+
+test "a steep exponent leaves the first rank the whole total" with scenarios {
+  with_tool(() => {
+    output = run_command("--table --min-exponent 1e308 --max-exponent 1e308", input: "5\n9\n1\n")
+    expect output.stdout.ends_with("expected\n1\t9\t15.00\n2\t5\t0.00\n3\t1\t0.00\n")
   })
 }
