@@ -98,8 +98,21 @@ pub fn parse(input: [u8], layout: Layout) -> Ranking {
 // Returns what each line says, in an input that `parse` has accepted. It's a second pass, so that a
 // run without a table doesn't have to keep these.
 pub fn entries_in(input: [u8], layout: Layout) -> List<Entry> {
+  claim result
+    == (input.strip_prefix(byte_order_mark) else input).split('\n')
+      .remaining()
+      .filter_map(line => due_entry(line, layout))
+
   body = input.strip_prefix(byte_order_mark) else input
   body.split('\n').filter_map(line => entry_in(line, layout) catch _ { panic("parse accepted it") })
+}
+
+spec fn due_entry(line: [u8], layout: Layout) -> Entry? {
+  match (line.words().remaining(), layout) {
+    ([digits], _) => Entry { word: "", digits }
+    ([word, digits], :word_first) | ([digits, word], :count_first) => Entry { word, digits }
+    else => none
+  }
 }
 
 spec fn filled_lines(lines: [[u8]]) -> Int {
@@ -141,6 +154,8 @@ fn Tally.add_line(edit self, line: [u8], layout: Layout) {
 
 // Returns none for a blank line.
 fn entry_in(line: [u8], layout: Layout) -> Entry? {
+  claim if succeeds { result == due_entry(line, layout) }
+
   var fields = line.words()
   first = try fields.next()
   second = fields.next() else return Entry { word: "", digits: first }

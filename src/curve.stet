@@ -13,6 +13,8 @@ pub fn Curve.new(fit: Fit) -> Curve {
 // Shares the total count out among the ranks, and returns the logarithm of each share. As in the
 // likelihood, each weight is divided by the first rank's.
 pub fn Curve.log_expected_counts(self, ranking: Ranking) -> List<F64> {
+  claim result.size == ranking.word_count()
+
   base = F64(ranking.first_rank) + @offset
   log_weights = List.filled_by(ranking.word_count(), at => -@exponent * (F64(at) / base).log1p())
   log_total_weight = logs.sum(log_weights.size, at => log_weights[at])

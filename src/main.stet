@@ -5,11 +5,13 @@ import system
 import ./bounds { Bounds, Exponent, Offset, Range }
 import ./count_table
 import ./counts
+import ./curve { Curve }
 import ./entries
 import ./flatness
 import ./intervals
 import ./ranks { Rank }
 import ./report
+import ./search
 
 // Fits a Zipf-Mandelbrot curve, 1 / (rank + offset) ^ exponent, to word counts.
 // Each line of input is a word and its count, or just a count.
@@ -114,10 +116,30 @@ claim before report.text(_, verdict, bounds, _, shown_intervals) {
   }
 }
 
+// The table ranks the same lines, and has the ranks that were judged and their best pair's curve.
+claim before count_table.bytes(ranked, fitted, curve) {
+  any counts.parse(input, layout) returned _ {
+    ranked == entries.ranked(counts.entries_in(input, layout))
+  }
+    and any flatness.judge(ranking, bounds) returned _ {
+      identical(fitted, ranking)
+        and identical(curve, Curve(search.walk_ridge(ranking, bounds).best))
+    }
+}
+
 fn main() -> u8 {
-  // A run that ends well has printed the report, and nothing else.
+  // A run that ends well has printed the report, then the table if that was asked for, and nothing
+  // else.
   claim if result == 0 {
-    any report.text(_, _, _, _, _) returned output { io.printed() == output.bytes }
+    any report.text(_, _, _, _, _) returned text {
+      any cli.read<Options>(_, _, _, _, _) returned options {
+        if options.table {
+          any count_table.bytes(_, _, _) returned rows { io.printed() == text.bytes + "\n" + rows }
+        } else {
+          io.printed() == text.bytes
+        }
+      }
+    }
   }
 
   // Any other run was refused its options, its file, its counts or its ranks, or couldn't write.
@@ -165,18 +187,14 @@ fn main() -> u8 {
     none
   }
 
-  output = report.text(word_count, verdict, bounds, shown_ranks, shown_intervals)
-  appendix: List<u8> = if options.table {
+  var output = report.text(word_count, verdict, bounds, shown_ranks, shown_intervals).into_bytes()
+  if options.table {
     ranked = entries.ranked(counts.entries_in(input, layout))
-    concat(["\n", count_table.bytes(ranked, ranking, verdict.best_curve())])
-  } else {
-    []
+    output.push('\n')
+    output.append(count_table.bytes(ranked, ranking, verdict.best_curve()))
   }
 
-  io.with_stdout(print => {
-    print(output)
-    print(appendix)
-  }) catch e {
+  io.with_stdout(print => print(output)) catch e {
     return complain(3, "the output is incomplete: {e}")
   }
 
