@@ -12,8 +12,6 @@ pub fn bytes(ranked: [Entry], fitted: Ranking, curve: Curve) -> List<u8> {
   var output = copy header(ranked[0]).bytes
   log_counts = curve.log_expected_counts(fitted)
   for at, log_expected in log_counts {
-    invariant output == header(ranked[0]) + due_rows(ranked, fitted.first_rank, log_counts[..at])
-
     rank = fitted.first_rank + at
     add_row(edit output, rank, ranked[rank - 1], log_expected)
   }

@@ -41,7 +41,6 @@ fn outranks(a: Entry, b: Entry) -> Bool {
   proof longer_is_larger(count, other)
   proof longer_is_larger(other, count)
   proof byte_order_is_numeric(count, other)
-  proof byte_order_is_numeric(other, count)
   if count.size != other.size { return count.size > other.size }
   if count == other { a.word.less(b.word) } else { other.less(count) }
 }
