@@ -30,11 +30,40 @@ Each line is a word and its count with spaces or tabs between, or just a count. 
 | `--min-offset`, `--max-offset` | 0 and 1000 | more than -1 |
 | `--min-rank`, `--max-rank` | 1 and the last | the ranks to fit, both included |
 | `--intervals` | | print a 95% interval for each estimate |
+| `--table` | | print each rank's count beside the curve's |
 | `--count-first` | | each count comes before its word |
 
 An estimate that lands on a bound is flagged. To fix a parameter, give it equal bounds. The log-likelihood is the sum of count × ln(probability), without the multinomial coefficient.
 
 It exits with 0 for either kind of report, 1 for bad counts, a rank past the last word or chosen ranks whose counts are all 0, 2 for bad options or a file that can't be read, and 3 if the output can't be written, or 141 if that's because a pipe was closed. A million different words take about 10 seconds.
+
+## Seeing where the curve misses
+`--table` follows the report with a row for each fitted rank. The fields have one tab between them:
+
+    $ printf 'of 4400\nthe 9000\nand 3150\nto 2100\na 1600\nin 1250\nis 960\n' | out/zipf-fit --table
+    words: 7
+    exponent: 1.475193
+    offset: 0.785313
+    log-likelihood: -37446.3329
+
+    rank	word	observed	expected
+    1	the	9000	8940.03
+    2	of	4400	4638.65
+    3	and	3150	2950.22
+    4	to	2100	2087.70
+    5	a	1600	1577.93
+    6	in	1250	1247.21
+    7	is	960	1018.27
+
+To save the table alone:
+
+    out/zipf-fit --table counts.txt | LC_ALL=C sed -n '/^rank[[:blank:]]/,$p' > table.tsv
+
+- `word` is your word, byte for byte. Equal counts are ranked in byte order, so `The` comes before `and`. Bare counts have no such column. Nothing is quoted, so if a word may start with `"` or `=`, have your spreadsheet import the column as text, with no quote character.
+- `observed` is your count in full, without leading zeros.
+- `expected` is the fitted ranks' total, times the rank's probability under the best pair, before that's rounded. It has two places, or ten significant digits from a billion up. It's worked out in logarithms, so its last digit can be off if a count has tens of thousands of digits or more.
+
+A report with no estimate has its table too, from the pair that has the `best log-likelihood`. That curve is then one of many that fit about equally well, and the table alone doesn't say so.
 
 ## Comparing two texts
 A longer text has more rare words, and they move the exponent. So fit the same ranks of both texts, with the same bounds, and ask for intervals:
@@ -80,11 +109,11 @@ Below, *first* is the first rank that's fitted, which is 1 unless you give `--mi
 
 **To estimate one parameter from counts that can't separate the two, fix the other,** as with `--min-offset 2.7 --max-offset 2.7`. No bound is lifted then, and the estimate holds only for the value that you chose.
 
-The test treats the words of the text as independent draws, and their ranks as known. It doesn't say whether the curve suits the counts.
+The test treats the words of the text as independent draws, and their ranks as known. It doesn't say whether the curve suits the counts, which `--table` helps you to judge.
 
 ## What's proved, and what's tested
 Proved, for every run that doesn't panic or go on forever:
-- **From the options to the output.** Exactly the ranks that the options choose are judged, within exactly the bounds that they give. A run that reads its counts and exits with 0 has printed the report of that verdict, and nothing else. It counts all the words listed, names the ranks just if you chose them, and has that estimate's intervals just if you asked for them. A run exits with another code only if its options, its file, its counts or its ranks were refused, or it couldn't write.
+- **From the options to the output.** Exactly the ranks that the options choose are judged, within exactly the bounds that they give. A run that reads its counts and exits with 0 has printed the report of that verdict, then the table just if you asked for it, and nothing else. The report is the same either way. It counts all the words listed, names the ranks just if you chose them, and has that estimate's intervals just if you asked for them. A run exits with another code only if its options, its file, its counts or its ranks were refused, or it couldn't write.
 - **Ranking.** There's one rank for each line that isn't blank. Ranking keeps every count that it's given, and puts them in order from most to least, provided that none is a NaN.
 - **Chosen ranks.** Two rankings that have the same counts at the chosen ranks give exactly the same data to the verdict and the intervals, whatever their other words are.
 - **The estimate** is the search's best pair, and the log-likelihood is worked out for that pair, before it's rounded. The search tries both of the offset's bounds, and no step that it takes is better than its answer, unless the likelihood still rises from that step toward an offset within your bounds. Wherever the likelihood rises at one step and falls at the next, the peak that's found between them is no better than the answer either. A NaN counts as neither better nor worse.
@@ -92,6 +121,7 @@ Proved, for every run that doesn't panic or go on forever:
 - **Lifting** raises each upper bound to 1,000,000,000 if it's lower, and changes nothing else.
 - **Intervals.** An interval holds its estimate, and never goes outside your bounds. It holds every pair that its search returns, after an end that's very near a bound is moved onto it. That the search returns the furthest pairs that fit about equally well, and none that fit worse, is only tested.
 - **Bounds and flags.** Every pair that's shown is within your bounds. A value is printed as on its lower bound, on its upper bound or fixed exactly when it is, and rounding never moves it onto a bound, off one or past one. That goes for the ends of intervals too. The warning about an estimate is printed exactly when a parameter that isn't fixed is on a bound, and the one about an interval exactly when an end that's shown is.
+- **The table.** Each line's word and count stay together, and are ranked by the count's exact value, however long it is, and then by the word's bytes. Each fitted rank gets one row, in order, with that word, and that count without leading zeros. So no row has a higher count than the row above it. The expected counts are worked out for the search's best pair, before it's rounded. That they're right is only tested.
 
 Checked on every call, and proved to be:
 - Before they're rounded, two rivals that are shown are quite different, by the factors above, and the likelihood-ratio test rejects neither.
@@ -100,6 +130,7 @@ The proofs stop at the arithmetic. They take the program's own log-likelihood, i
 - That the log-likelihood is right, and that no pair within the bounds is more likely, even if there are two peaks, or a bound is close to a peak or a dip. These are compared with the plain formula on generated counts and bounds, and with curves whose parameters are known.
 - That no rivals are missed. Generated counts are scaled to the point where they gain an estimate, and both sides of it are compared with the plain formula. Other tests sit on the edges of 2, 0.25, 4 and 1.92.
 - That an interval's ends are right, and that it leaves out no pair that fits about equally well. The plain formula is tried just inside and outside each end, on generated counts and bounds, and on ridges with two peaks.
+- That the table's expected counts match the plain formula and add up to the observed ones, and that its header suits its rows.
 - That chosen ranks get the weights of their own numbers, and that only the ranks that should be are refused.
 - That the weighted points give the same sums and the same verdict as the ranks that they replace, and keep lifting and intervals cheap.
 - That nothing overflows, underflows or gives a NaN, with counts of thousands of digits and bounds up to the largest float.
