@@ -112,26 +112,29 @@ Below, *first* is the first rank that's fitted, which is 1 unless you give `--mi
 The test treats the words of the text as independent draws, and their ranks as known. It doesn't say whether the curve suits the counts, which `--table` helps you to judge.
 
 ## What's proved, and what's tested
-Proved, for every run that doesn't panic or go on forever:
-- **From the options to the output.** Exactly the ranks that the options choose are judged, within exactly the bounds that they give. A run that reads its counts and exits with 0 has printed the report of that verdict, then the table just if you asked for it, and nothing else. The report is the same either way. It counts all the words listed, names the ranks just if you chose them, and has that estimate's intervals just if you asked for them. A run exits with another code only if its options, its file, its counts or its ranks were refused, or it couldn't write.
-- **Ranking.** There's one rank for each line that isn't blank. Ranking keeps every count that it's given, and puts them in order from most to least, provided that none is a NaN.
-- **Chosen ranks.** Two rankings that have the same counts at the chosen ranks give exactly the same data to the verdict and the intervals, whatever their other words are.
-- **The estimate** is the search's best pair, and the log-likelihood is worked out for that pair, before it's rounded. The search tries both of the offset's bounds, and no step that it takes is better than its answer, unless the likelihood still rises from that step toward an offset within your bounds. Wherever the likelihood rises at one step and falls at the next, the peak that's found between them is no better than the answer either. A NaN counts as neither better nor worse.
-- **The verdict.** There's an estimate only if the search found no rival pairs within your bounds, whether or not a parameter is fixed, and there are more words than free parameters. With neither fixed, the search with lifted bounds found none either, and the counts weren't judged to be even. An estimate is withheld only for one of those reasons, and the verdict names one that holds.
+Below, *rivals* are two quite different pairs that fit about equally well, as "How it decides" defines them.
+
+Proved, for every run that doesn't crash or go on forever:
+- **Your options.** Exactly the ranks that you choose are fitted, within exactly your bounds. Once ranked, words outside those ranks have no effect on the verdict, the estimate or the intervals.
+- **The output.** A fit that exits with 0 has printed the report, then the table if you asked for it, and nothing else. The report is the same with or without the table. It counts all the words listed, names the ranks if you chose them, and has an estimate's intervals if you asked for them. A run fails only if its options, its file, its counts or its ranks were refused, or it couldn't write.
+- **Ranking.** There's one rank for each line that isn't blank. Sorting the counts loses none, and puts them in order from most to least. That the fit is given the counts that you wrote is only tested.
+- **The estimate** is the best summit that the search finds, and the log-likelihood is worked out for that pair, before it's rounded. The search tries both of the offset's bounds, and climbs to a peak wherever the likelihood rises at one step and falls at the next. No such peak beats the answer. Nor does any step, unless the likelihood still rises from it within your bounds. That no other pair is better is only tested.
+- **The verdict.** You get no estimate if the search finds rivals within your bounds, or there are no more words than free parameters. With neither parameter fixed, you also get none if it finds rivals with the upper bounds lifted, or judges the counts to be even. Otherwise you get one.
 - **Lifting** raises each upper bound to 1,000,000,000 if it's lower, and changes nothing else.
-- **Intervals.** An interval holds its estimate, and never goes outside your bounds. It holds every pair that its search returns, after an end that's very near a bound is moved onto it. That the search returns the furthest pairs that fit about equally well, and none that fit worse, is only tested.
-- **Bounds and flags.** Every pair that's shown is within your bounds. A value is printed as on its lower bound, on its upper bound or fixed exactly when it is, and rounding never moves it onto a bound, off one or past one. That goes for the ends of intervals too. The warning about an estimate is printed exactly when a parameter that isn't fixed is on a bound, and the one about an interval exactly when an end that's shown is.
-- **The table.** Each line's word and count stay together, and are ranked by the count's exact value, however long it is, and then by the word's bytes. Each fitted rank gets one row, in order, with that word, and that count without leading zeros. So no row has a higher count than the row above it. The expected counts are worked out for the search's best pair, before it's rounded. That they're right is only tested.
+- **Intervals.** Before rounding, an interval holds its estimate. It also holds every pair that its search returns, once an end that's very near a bound is moved onto it. That its ends are in the right place is only tested.
+- **Bounds and flags.** Every pair and interval that's shown is within your bounds. A value is printed as on its lower bound, on its upper bound or fixed exactly when it is, and rounding never moves it onto a bound, off one or past one. You're warned exactly when an estimate or an interval's end is on a bound, unless that parameter is fixed.
+- **The table's words and counts.** Each line's word and count stay together, and are ranked by the count's exact value, however long it is, and then by the word's bytes. Each fitted rank gets one row, in order, with that word, and that count without leading zeros. So no row has a higher count than the row above it. The `expected` column is only tested.
 
-Checked on every call, and proved to be:
-- Before they're rounded, two rivals that are shown are quite different, by the factors above, and the likelihood-ratio test rejects neither.
+Checked on every call, by a check that's proved never to be skipped:
+- Two pairs that are shown as rivals really are rivals, before they're rounded.
 
-The proofs stop at the arithmetic. They take the program's own log-likelihood, its limit of 1.92 and its test for even counts as given, and don't say that a search finds all that there is. So these are only tested:
+The proofs stop at the arithmetic. They take the program's own log-likelihood, its limit of 1.92 and its test for even counts as given. They don't rule out a NaN (a number that's undefined), which could spoil the ranking or the choice of the best pair. Nor do they say that a search finds all that there is. So these are only tested:
 - That the log-likelihood is right, and that no pair within the bounds is more likely, even if there are two peaks, or a bound is close to a peak or a dip. These are compared with the plain formula on generated counts and bounds, and with curves whose parameters are known.
 - That no rivals are missed. Generated counts are scaled to the point where they gain an estimate, and both sides of it are compared with the plain formula. Other tests sit on the edges of 2, 0.25, 4 and 1.92.
 - That an interval's ends are right, and that it leaves out no pair that fits about equally well. The plain formula is tried just inside and outside each end, on generated counts and bounds, and on ridges with two peaks.
-- That the table's expected counts match the plain formula and add up to the observed ones, and that its header suits its rows.
+- That the table's expected counts are those of the best pair before it's rounded, and add up to the observed ones, and that its header suits its rows.
 - That chosen ranks get the weights of their own numbers, and that only the ranks that should be are refused.
 - That the weighted points give the same sums and the same verdict as the ranks that they replace, and keep lifting and intervals cheap.
 - That nothing overflows, underflows or gives a NaN, with counts of thousands of digits and bounds up to the largest float.
-- Turning text into counts and options, and accepting all that are valid, the digits that are printed, moving an estimate onto a bound that it's very near, the wording of the reasons that show no pair, and which failure gets which exit code.
+- That counts and options are read as you wrote them, that all valid ones are accepted, and that each failure gets the right exit code.
+- That the printed digits are right, that a value is moved onto a bound only if it's very near, and that a report that shows no pair words its reason correctly.
