@@ -563,7 +563,7 @@ test "a run that's refused prints no table" with scenarios {
   })
 }
 
-test "a report with no estimate has its table, and still shows no pair" with scenarios {
+test "with too few words for an estimate, the table has no expected counts" with scenarios {
   with_tool(() => {
     expect run_command("--table", input: "of 10\nthe 30\n") == printed([
       "words: 2",
@@ -572,10 +572,40 @@ test "a report with no estimate has its table, and still shows no pair" with sce
       no_answer,
       "There are too few words. A fit needs one more than it has free parameters.",
       "",
-      "rank\tword\tobserved\texpected",
-      "1\tthe\t30\t30.00",
-      "2\tof\t10\t10.00",
+      "rank\tword\tobserved",
+      "1\tthe\t30",
+      "2\tof\t10",
     ])
+  })
+}
+
+test "nor does it with rivals beyond the upper bounds" with scenarios {
+  input = "of 500\nthe 1000\nand 250\nto 125\nin 31\na 62\n"
+  with_tool(() => {
+    expect run_command("--table --max-offset 2", input: input) == printed([
+      "words: 6",
+      "best log-likelihood: -2580.1806",
+      "",
+      no_answer,
+      "Quite different pairs fit about equally well once the upper bounds are lifted.",
+      "",
+      "rank\tword\tobserved",
+      "1\tthe\t1000",
+      "2\tof\t500",
+      "3\tand\t250",
+      "4\tto\t125",
+      "5\ta\t62",
+      "6\tin\t31",
+    ])
+  })
+}
+
+test "bare counts with no estimate get a table of just ranks and counts" with scenarios {
+  input = "110\n105\n100\n95\n90\n85\n"
+  with_tool(() => {
+    expect run_command("--table", input: input).stdout
+      == run_command("", input: input).stdout
+        + "\nrank\tobserved\n1\t110\n2\t105\n3\t100\n4\t95\n5\t90\n6\t85\n"
   })
 }
 
