@@ -127,6 +127,11 @@ claim before count_table.bytes(ranked, fitted, curve) {
     }
 }
 
+// A run that gives no estimate never works out an expected count.
+claim before Curve.log_expected_counts(_, _) {
+  any flatness.judge(_, _) returned verdict { verdict is :separated(_) }
+}
+
 fn main() -> u8 {
   // A run that ends well has printed the report, then the table if that was asked for, and nothing
   // else.

@@ -630,14 +630,20 @@ test "the table follows the same report, and agrees with the plain formula" (
   with_tool(() => {
     plain = run_command(arguments, input: input).stdout
     output = run_command("{arguments} --table", input: input).stdout
-    heading = "{plain}\nrank\tword\tobserved\texpected\n"
+    has_estimate = not plain.contains(no_answer)
+    heading = "{plain}\nrank\tword\tobserved{if has_estimate { "\texpected" } else { "" }}\n"
     expect output.starts_with(heading)
 
     rows = output.trim_prefix(heading).lines()
     expect rows.size == listed.size
     for at, (count, word) in listed.sorted_by(pair => (-pair.0, pair.1[..])) {
-      (expected, _) = field(rows[at], "{first + at}\t{word}\t{count}\t") else panic("wrong row")
-      expect expected.is_near(F64(values.sum()) * weights[at] / math.sum(weights), 0.005_001)
+      start = "{first + at}\t{word}\t{count}"
+      if has_estimate {
+        (expected, _) = field(rows[at], "{start}\t") else panic("wrong row")
+        expect expected.is_near(F64(values.sum()) * weights[at] / math.sum(weights), 0.005_001)
+      } else {
+        expect rows[at] == start
+      }
     }
   })
 }
