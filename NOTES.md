@@ -1,7 +1,7 @@
 # Notes
 
 ## Open questions about the spec
-- Should a report with no estimate have expected counts in its table? It has them, since only a refused run goes without a table. They come from the best pair within the bounds, as `best log-likelihood` does. That pair isn't printed as the answer, and pairs that fit about equally well give much the same counts, so I take rule 4 to hold. But a table that's saved alone doesn't say that there was no estimate.
+None.
 
 ## Rules that must always hold
 1. Every word I list is ranked, from most to least common, whatever order I give them in.
@@ -14,8 +14,9 @@
 8. Once ranked, words outside my chosen ranks have no effect on the verdict, the estimates, the intervals or the log-likelihood.
 9. An interval holds its estimate and, apart from rounding, every pair within my bounds that fits about equally well. It never goes outside my bounds.
 10. Each row of the table has a word's own count, and no row has a higher count than the row above it.
-11. Apart from rounding, the table's expected counts add up to the observed ones.
+11. If a table has expected counts, they add up to the observed ones, apart from rounding.
 12. Asking for the table changes nothing in the report above it.
+13. A run that gives me no estimate gives me no expected counts.
 
 ## Other rules
 - Words are compared byte for byte, so `The` and `the` are two words.

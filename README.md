@@ -61,9 +61,9 @@ To save the table alone:
 
 - `word` is your word, byte for byte. Equal counts are ranked in byte order, so `The` comes before `and`. Bare counts have no such column. Nothing is quoted, so if a word may start with `"` or `=`, have your spreadsheet import the column as text, with no quote character.
 - `observed` is your count in full, without leading zeros.
-- `expected` is the fitted ranks' total, times the rank's probability under the best pair, before that's rounded. It has two places, or ten significant digits from a billion up. It's worked out in logarithms, so its last digit can be off if a count has tens of thousands of digits or more.
+- `expected` is the fitted ranks' total, times the rank's probability under the estimate, before that's rounded. It has two places, or ten significant digits from a billion up. It's worked out in logarithms, so its last digit can be off if a count has tens of thousands of digits or more.
 
-A report with no estimate has its table too, from the pair that has the `best log-likelihood`. That curve is then one of many that fit about equally well, and the table alone doesn't say so.
+A report with no estimate has its table too, but without the `expected` column, since no one curve is the answer. To get a curve, fix a parameter.
 
 ## Comparing two texts
 A longer text has more rare words, and they move the exponent. So fit the same ranks of both texts, with the same bounds, and ask for intervals:
@@ -123,7 +123,7 @@ Proved, for every run that doesn't crash or go on forever:
 - **Lifting** raises each upper bound to 1,000,000,000 if it's lower, and changes nothing else.
 - **Intervals.** Before rounding, an interval holds its estimate. It also holds every pair that its search returns, once an end that's very near a bound is moved onto it. That its ends are in the right place is only tested.
 - **Bounds and flags.** Every pair and interval that's shown is within your bounds. A value is printed as on its lower bound, on its upper bound or fixed exactly when it is, and rounding never moves it onto a bound, off one or past one. You're warned exactly when an estimate or an interval's end is on a bound, unless that parameter is fixed.
-- **The table's words and counts.** Each line's word and count stay together, and are ranked by the count's exact value, however long it is, and then by the word's bytes. Each fitted rank gets one row, in order, with that word, and that count without leading zeros. So no row has a higher count than the row above it. The `expected` column is only tested.
+- **The table's words and counts.** Each line's word and count stay together, and are ranked by the count's exact value, however long it is, and then by the word's bytes. Each fitted rank gets one row, in order, with that word, and that count without leading zeros. So no row has a higher count than the row above it. The table has an `expected` column exactly when there's an estimate. The numbers in that column are only tested.
 
 Checked on every call, by a check that's proved never to be skipped:
 - Two pairs that are shown as rivals really are rivals, before they're rounded.
@@ -132,7 +132,7 @@ The proofs stop at the arithmetic. They take the program's own log-likelihood, i
 - That the log-likelihood is right, and that no pair within the bounds is more likely, even if there are two peaks, or a bound is close to a peak or a dip. These are compared with the plain formula on generated counts and bounds, and with curves whose parameters are known.
 - That no rivals are missed. Generated counts are scaled to the point where they gain an estimate, and both sides of it are compared with the plain formula. Other tests sit on the edges of 2, 0.25, 4 and 1.92.
 - That an interval's ends are right, and that it leaves out no pair that fits about equally well. The plain formula is tried just inside and outside each end, on generated counts and bounds, and on ridges with two peaks.
-- That the table's expected counts are those of the best pair before it's rounded, and add up to the observed ones, and that its header suits its rows.
+- That the table's expected counts are those of the estimate before it's rounded, and add up to the observed ones, and that its header suits its rows.
 - That chosen ranks get the weights of their own numbers, and that only the ranks that should be are refused.
 - That the weighted points give the same sums and the same verdict as the ranks that they replace, and keep lifting and intervals cheap.
 - That nothing overflows, underflows or gives a NaN, with counts of thousands of digits and bounds up to the largest float.

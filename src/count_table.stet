@@ -1,46 +1,66 @@
 // Lays out each word's count beside the curve's. It's bytes, since a word needn't be UTF-8.
 import ./counts { Ranking }
-import ./curve { Curve }
+import ./curve
 import ./entries { Entry }
 import ./report
+import ./search { Fit }
 
 // `ranked` has every word that was listed, and `fitted` has just the ranks that get a row.
-pub fn bytes(ranked: [Entry], fitted: Ranking, curve: Curve) -> List<u8> {
+pub fn bytes(ranked: [Entry], fitted: Ranking, estimate: Fit?) -> List<u8> {
   claim result
-    == header(ranked[0]) + due_rows(ranked, fitted.first_rank, curve.log_expected_counts(fitted))
+    == if estimate is some(fit) {
+      due_header(ranked[0])
+        + "\texpected\n"
+        + due_rows(
+          ranked,
+          fitted.first_rank,
+          fitted.word_count(),
+          curve.log_expected_counts(fit, fitted),
+        )
+    } else {
+      due_header(ranked[0]) + "\n" + due_rows(ranked, fitted.first_rank, fitted.word_count(), [])
+    }
 
-  var output = copy header(ranked[0]).bytes
-  log_counts = curve.log_expected_counts(fitted)
-  for at, log_expected in log_counts {
+  var output = header(ranked[0], has_expected: estimate is not none).into_bytes()
+  log_counts: List<F64> = if estimate is some(fit) {
+    curve.log_expected_counts(fit, fitted)
+  } else {
+    []
+  }
+
+  for at in 0..fitted.word_count() {
     rank = fitted.first_rank + at
-    add_row(edit output, rank, ranked[rank - 1], log_expected)
+    add_row(edit output, rank, ranked[rank - 1], log_counts.get(at))
   }
 
   output
 }
 
-// A row for each expected count, which has the entry of its own rank.
-spec fn due_rows(ranked: [Entry], first_rank: Int, log_expected: [F64]) -> [u8] {
-  last = log_expected.last() else return ""
-  rank = first_rank + log_expected.size - 1
+spec fn due_header(first: Entry) -> [u8] {
+  if first.word.size == 0 { "rank\tobserved" } else { "rank\tword\tobserved" }
+}
+
+// Each row has the entry of its own rank, and its own expected count if there are any.
+spec fn due_rows(ranked: [Entry], first_rank: Int, size: Int, log_expected: [F64]) -> [u8] {
+  if size <= 0 { return "" }
+  rank = first_rank + size - 1
   entry = ranked.get(rank - 1) else return ""
-  due_rows(ranked, first_rank, log_expected[..log_expected.size - 1]) + due_row(rank, entry, last)
+  due_rows(ranked, first_rank, size - 1, log_expected)
+    + due_row(rank, entry, log_expected.get(size - 1))
 }
 
-spec fn due_row(rank: Int, entry: Entry, log_expected: F64) -> [u8] {
+spec fn due_row(rank: Int, entry: Entry, log_expected: F64?) -> [u8] {
   word = if entry.word.size == 0 { "" } else { entry.word + "\t" }
-  "{rank}\t" + word + entry.count() + "\t{expected(log_expected)}\n"
+  end = if log_expected is some(log_count) { "\t{expected(log_count)}\n" } else { "\n" }
+  "{rank}\t" + word + entry.count() + end
 }
 
-fn header(first: Entry) -> Str {
-  if first.word.is_empty() {
-    "rank\tobserved\texpected\n"
-  } else {
-    "rank\tword\tobserved\texpected\n"
-  }
+fn header(first: Entry, has_expected: Bool) -> Text {
+  word = if first.word.is_empty() { "" } else { "word\t" }
+  "rank\t{word}observed{if has_expected { "\texpected" } else { "" }}\n"
 }
 
-fn add_row(edit output: List<u8>, rank: Int, entry: Entry, log_expected: F64) {
+fn add_row(edit output: List<u8>, rank: Int, entry: Entry, log_expected: F64?) {
   claim output == old output + due_row(rank, entry, log_expected)
 
   output.extend("{rank}\t")
@@ -50,7 +70,8 @@ fn add_row(edit output: List<u8>, rank: Int, entry: Entry, log_expected: F64) {
   }
 
   output.extend(entry.count())
-  output.extend("\t{expected(log_expected)}\n")
+  if log_expected is some(log_count) { output.extend("\t{expected(log_count)}") }
+  output.push('\n')
 }
 
 // A count that rounds to a billion is shown as one, since an exact billion may come back from its

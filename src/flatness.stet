@@ -4,21 +4,17 @@
 // reject it at the 95% level. The two can't be separated if such pairs are quite different.
 import ./bounds { Bounds, Range }
 import ./counts { Ranking }
-import ./curve { Curve }
 import ./likelihood { Family }
 import ./limit { Standard, gentlest_in, is_good, ridge_end, steepest_in }
 import ./search { Fit, Ridge }
 
-// Only `separated` reveals the best pair, so a report has no way to show it otherwise. Nor can it
+// Only `separated` holds the best pair, so a report has no way to show it otherwise. Nor can it
 // show the rivals that were found with the upper bounds lifted, which may be outside the user's.
-pub type Verdict = separated(Fit) | inseparable(best: Curve, reason: Reason)
+pub type Verdict = separated(Fit) | inseparable(best_cost: F64, reason: Reason)
 pub type Reason = too_few_words | even_counts | rivals(Fit, Fit) | rivals_when_lifted
 
-pub fn Verdict.best_curve(self) -> Curve {
-  match self {
-    :separated(fit) => Curve(fit)
-    :inseparable(best, _) => best
-  }
+pub fn Verdict.estimate(self) -> Fit? {
+  if self is :separated(fit) { fit } else { none }
 }
 
 // A rival only has to be near the limit of the test. Finer steps would mostly chase rounding.
@@ -31,16 +27,16 @@ pub fn judge(ranking: Ranking, bounds: Bounds) -> Verdict {
   }
 
   // Rivals are quite different, and the likelihood-ratio test rejects neither of them.
-  claim if result is :inseparable(best, :rivals(a, b)) {
+  claim if result is :inseparable(best_cost, :rivals(a, b)) {
     are_far_apart(a, b, ranking.first_rank)
-      and is_good(a, ranking, Standard(ranking, best.cost))
-      and is_good(b, ranking, Standard(ranking, best.cost))
+      and is_good(a, ranking, Standard(ranking, best_cost))
+      and is_good(b, ranking, Standard(ranking, best_cost))
   }
 
-  // An estimate is the search's best pair, and any other report has that pair's curve and cost.
+  // An estimate is the search's best pair, and any other report has that pair's log-likelihood.
   claim match result {
     :separated(fit) => identical(fit, search.walk_ridge(ranking, bounds).best)
-    :inseparable(best, _) => identical(best, Curve(search.walk_ridge(ranking, bounds).best))
+    :inseparable(best_cost, _) => identical(best_cost, search.walk_ridge(ranking, bounds).best.cost)
   }
 
   // It has no rivals within the user's own bounds, whether or not a parameter is fixed.
@@ -75,18 +71,18 @@ pub fn judge(ranking: Ranking, bounds: Bounds) -> Verdict {
 
   // Narrow bounds could hide these two cases, by leaving no room for a rival.
   free = [bounds.exponent, bounds.offset].count(range => not range.is_fixed())
-  if ranking.word_count() <= free { return :inseparable(Curve(best), :too_few_words) }
-  if free == 2 and is_even(ranking) { return :inseparable(Curve(best), :even_counts) }
+  if ranking.word_count() <= free { return :inseparable(best.cost, :too_few_words) }
+  if free == 2 and is_even(ranking) { return :inseparable(best.cost, :even_counts) }
 
   if find_rivals(ranking, bounds, ridge) is some((a, b)) {
-    return :inseparable(Curve(best), :rivals(a, b))
+    return :inseparable(best.cost, :rivals(a, b))
   }
 
   // An upper bound can also cut the rivals off, even if the best pair isn't on it. This second
   // search is much longer than the first, but none of its numbers are shown, so it's condensed.
   lifted = bounds.lifted()
   if free == 2 and lifted != bounds and has_rivals_within(ranking.condensed(), lifted) {
-    return :inseparable(Curve(best), :rivals_when_lifted)
+    return :inseparable(best.cost, :rivals_when_lifted)
   }
 
   :separated(best)

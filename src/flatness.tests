@@ -84,18 +84,18 @@ test "the verdict agrees with the plain formula" (counts: SmallCounts, small: Sm
         pairs_within(bounds).filter(((s, q)) => plain_log_likelihood(values, s, q) >= limit)
       )
     }
-    :inseparable(curve, :rivals(a, b)) => expect_true_rivals(values, curve.cost, a, b)
-    :inseparable(curve, :rivals_when_lifted) => {
+    :inseparable(best_cost, :rivals(a, b)) => expect_true_rivals(values, best_cost, a, b)
+    :inseparable(best_cost, :rivals_when_lifted) => {
       expect not bounds.exponent.is_fixed() and not bounds.offset.is_fixed()
       best = search.walk_ridge(ranked(values), bounds).best
-      expect (-curve.cost.exp()).is_near(
+      expect (-best_cost.exp()).is_near(
         plain_log_likelihood(values, best.exponent, best.offset),
         1e-6,
       )
 
-      :inseparable(wide, :rivals(a, b)) =
+      :inseparable(wide_cost, :rivals(a, b)) =
         verdict(values, up_to_a_billion(bounds)) else panic("wide bounds should show the rivals")
-      expect_true_rivals(values, wide.cost, a, b)
+      expect_true_rivals(values, wide_cost, a, b)
     }
     :inseparable(_, :too_few_words) => expect counts.size <= 2
     :inseparable(_, :even_counts) => {
@@ -154,8 +154,8 @@ test "rivals in the exponent are found between the ridge's peak and its ends" {
     [131.0, 19.0, 16.0, 15.0, 1.0],
     [81.0, 42.0, 21.0, 21.0, 15.0, 14.0, 14.0, 9.0, 8.0, 7.0, 7.0, 7.0],
   )
-  :inseparable(curve, :rivals(a, b)) = verdict(counts) else panic("there should be rivals")
-  expect_true_rivals(counts, curve.cost, a, b)
+  :inseparable(best_cost, :rivals(a, b)) = verdict(counts) else panic("there should be rivals")
+  expect_true_rivals(counts, best_cost, a, b)
 }
 
 // The README's rule, for pairs of (exponent, offset).
@@ -198,8 +198,8 @@ fn expect_estimate_begins_at_the_limit(counts: [F64], bounds: Bounds) {
   expect_no_rivals_among(pairs)
 
   too_few = scaled(counts, log_scale - 1e-5)
-  if verdict(too_few, bounds) is :inseparable(curve, :rivals(a, b)) {
-    expect_true_rivals(too_few, curve.cost, a, b)
+  if verdict(too_few, bounds) is :inseparable(best_cost, :rivals(a, b)) {
+    expect_true_rivals(too_few, best_cost, a, b)
   }
 }
 

@@ -5,13 +5,12 @@ import system
 import ./bounds { Bounds, Exponent, Offset, Range }
 import ./count_table
 import ./counts
-import ./curve { Curve }
+import ./curve
 import ./entries
 import ./flatness
 import ./intervals
 import ./ranks { Rank }
 import ./report
-import ./search
 
 // Fits a Zipf-Mandelbrot curve, 1 / (rank + offset) ^ exponent, to word counts.
 // Each line of input is a word and its count, or just a count.
@@ -116,19 +115,21 @@ claim before report.text(_, verdict, bounds, _, shown_intervals) {
   }
 }
 
-// The table ranks the same lines, and has the ranks that were judged and their best pair's curve.
-claim before count_table.bytes(ranked, fitted, curve) {
+// The table ranks the same lines, and has the ranks that were judged and their estimate, if any.
+claim before count_table.bytes(ranked, fitted, estimate) {
   any counts.parse(input, layout) returned _ {
     ranked == entries.ranked(counts.entries_in(input, layout))
   }
-    and any flatness.judge(ranking, bounds) returned _ {
-      identical(fitted, ranking)
-        and identical(curve, Curve(search.walk_ridge(ranking, bounds).best))
+    and any flatness.judge(ranking, _) returned verdict {
+      identical(fitted, ranking) and match verdict {
+        :separated(fit) => estimate is some(shown) and identical(shown, fit)
+        :inseparable(_, _) => estimate is none
+      }
     }
 }
 
 // A run that gives no estimate never works out an expected count.
-claim before Curve.log_expected_counts(_, _) {
+claim before curve.log_expected_counts(_, _) {
   any flatness.judge(_, _) returned verdict { verdict is :separated(_) }
 }
 
@@ -196,7 +197,7 @@ fn main() -> u8 {
   if options.table {
     ranked = entries.ranked(counts.entries_in(input, layout))
     output.push('\n')
-    output.append(count_table.bytes(ranked, ranking, verdict.best_curve()))
+    output.append(count_table.bytes(ranked, ranking, verdict.estimate()))
   }
 
   io.with_stdout(print => print(output)) catch e {

@@ -35,17 +35,17 @@ pub fn text(
   }
 
   // Any other report says that there's no answer, and has no lines for one.
-  claim if verdict is :inseparable(best, reason) {
+  claim if verdict is :inseparable(best_cost, reason) {
     result
       == due_heading(word_count, ranks)
-        + "best log-likelihood: {log_likelihood(best.cost)}\n\n"
+        + "best log-likelihood: {log_likelihood(best_cost)}\n\n"
         + "The exponent and the offset can't be separated, so no pair is the answer.\n"
         + "{explanation(reason, bounds)}\n"
   }
 
   body = match verdict {
     :separated(fit) => estimate(fit, intervals, bounds)
-    :inseparable(best, reason) => no_estimate(best.cost, reason, bounds)
+    :inseparable(best_cost, reason) => no_estimate(best_cost, reason, bounds)
   }
 
   rank_line = if ranks is some((first, last)) { "ranks: {first} to {last}\n" } else { "" }
