@@ -422,6 +422,61 @@ test "a report with no estimate has no intervals" with scenarios {
   })
 }
 
+const hemmed_in =
+  "A pair on a bound fits about equally well, so the bounds may hide quite different pairs."
+
+test "an estimate that only a lower bound hems in gets a warning" with scenarios {
+  with_tool(() => {
+    expect run_command("--min-exponent 0.8", input: "3696\n2772\n2218\n1848\n1584\n1386\n")
+      == printed([
+        "words: 6",
+        "exponent: 1.000713",
+        "offset: 2.003337",
+        "log-likelihood: -23410.1536",
+        "",
+        hemmed_in,
+      ])
+  })
+}
+
+test "so does an offset whose whole range fits about equally well" with scenarios {
+  input = List.filled_by(900, at => "{(8000.0 / F64(at + 301)).to_fixed(0)}\n").join("")
+  with_tool(() => {
+    expect run_command("--min-rank 700 --min-exponent 1 --max-exponent 1", input: input)
+      == printed([
+        "words: 900",
+        "ranks: 700 to 900",
+        "exponent: 1 (fixed by its bounds)",
+        "offset: 288.599312",
+        "log-likelihood: -7815.0028",
+        "",
+        hemmed_in,
+      ])
+  })
+}
+
+test "that warning comes before the table, and stops where the interval does" with scenarios {
+  input = "92400\n69300\n55440\n46200\n39600\n34650\n"
+  estimate: List<Str> = ["words: 6", "exponent: 1", "offset: 2", "log-likelihood: -585235.7747"]
+  with_tool(() => {
+    expect run_command("--max-offset 2.36", input: input) == printed(estimate)
+    expect run_command("--table --max-offset 2.35", input: input) == printed(
+      estimate + [
+        "",
+        hemmed_in,
+        "",
+        "rank\tobserved\texpected",
+        "1\t92400\t92400.00",
+        "2\t69300\t69300.00",
+        "3\t55440\t55440.00",
+        "4\t46200\t46200.00",
+        "5\t39600\t39600.00",
+        "6\t34650\t34650.00",
+      ]
+    )
+  })
+}
+
 test "--table adds a row for each word" with scenarios {
   input = "of 69300\nthe 92400\nand 55440\nto 46200\nin 34650\na 39600\n"
   with_tool(() => {
