@@ -98,6 +98,36 @@ pub fn plain_best_exponent(counts: [F64], exponents: Range, offset: F64) -> F64 
   low.expm1()
 }
 
+pub const allowed_drop = 1.920729410347062
+
+// The plain model's best log-likelihood at one offset. Its search never quite reaches a bound.
+pub fn height_at_offset(counts: [F64], bounds: Bounds, offset: F64) -> F64 {
+  exponents = bounds.exponent
+  [exponents.low, plain_best_exponent(counts, exponents, offset), exponents.high]
+      .map(exponent => scaled_log_likelihood(counts, exponent, offset))
+      .max()
+    else panic("three were tried")
+}
+
+pub fn offsets_across(range: Range, steps: Size) -> List<F64> {
+  growth = (1.0 + range.high) / (1.0 + range.low)
+  List.filled_by(steps + 1, at => (1.0 + range.low) * growth.pow(F64(at) / F64(steps)) - 1.0)
+}
+
+// The same at one exponent. It tries offsets across a range, and then closer around the best.
+pub fn height_at_exponent(counts: [F64], offsets: Range, exponent: F64) -> F64 {
+  var range = offsets, height = -F64.infinity()
+  for _ in 0..4 {
+    tried = offsets_across(range, 100)
+    heights = tried.map(offset => scaled_log_likelihood(counts, exponent, offset))
+    at = heights.find_max_by(value => value) else panic("some were tried")
+    height = max(height, heights[at])
+    range = Range { low: tried[max(at - 1, 0)], high: tried[min(at + 1, 100)] }
+  }
+
+  height
+}
+
 // Halves the gap between a value that passes a test and one that may not. Returns the furthest one
 // that it saw pass.
 pub fn last_passing(start: F64, limit: F64, passes: fn(F64) -> Bool) -> F64 {

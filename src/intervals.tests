@@ -1,9 +1,8 @@
 import random
 import ./flatness
 import ./helpers { SmallBounds, SmallCounts, bounded, curve_counts, floats, last_passing }
+import ./helpers { allowed_drop, height_at_exponent, height_at_offset, offsets_across }
 import ./helpers { pairs_within, plain_best_exponent, ranked, ranked_from, scaled_log_likelihood }
-
-const allowed_drop = 1.920729410347062
 
 // Exactly 277200 / (rank + 2).
 const sample: List<F64> = [92400.0, 69300.0, 55440.0, 46200.0, 39600.0, 34650.0]
@@ -42,34 +41,6 @@ test "with the exponent fixed, the offset's interval is narrower" {
 test "an end that's a hair inside a bound lands on it" {
   high = intervals_of(ranked(sample), bounded(offsets: (2.0, 2.0))).exponent.high + 1e-9
   expect intervals_of(ranked(sample), bounded((0.0, high), (2.0, 2.0))).exponent.high == high
-}
-
-// The plain model's best log-likelihood at one offset. Its search never quite reaches a bound.
-fn height_at_offset(counts: [F64], bounds: Bounds, offset: F64) -> F64 {
-  exponents = bounds.exponent
-  [exponents.low, plain_best_exponent(counts, exponents, offset), exponents.high]
-      .map(exponent => scaled_log_likelihood(counts, exponent, offset))
-      .max()
-    else panic("three were tried")
-}
-
-fn offsets_across(range: Range, steps: Size) -> List<F64> {
-  growth = (1.0 + range.high) / (1.0 + range.low)
-  List.filled_by(steps + 1, at => (1.0 + range.low) * growth.pow(F64(at) / F64(steps)) - 1.0)
-}
-
-// The same at one exponent. It tries offsets across a range, and then closer around the best.
-fn height_at_exponent(counts: [F64], offsets: Range, exponent: F64) -> F64 {
-  var range = offsets, height = -F64.infinity()
-  for _ in 0..4 {
-    tried = offsets_across(range, 100)
-    heights = tried.map(offset => scaled_log_likelihood(counts, exponent, offset))
-    at = heights.find_max_by(value => value) else panic("some were tried")
-    height = max(height, heights[at])
-    range = Range { low: tried[max(at - 1, 0)], high: tried[min(at + 1, 100)] }
-  }
-
-  height
 }
 
 // A little inside each end, some pair passes the test. A little outside, none does.

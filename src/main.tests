@@ -1,9 +1,11 @@
 // These tests run the real main on a simulated machine.
 import math
+import random
 import server/scenarios { CommandResult, run_command, start_command }
 import ./helpers {
   SmallBounds, SmallCounts, floats, pairs_within, plain_log_likelihood, ranked_from,
 }
+import ./helpers { allowed_drop, bounded, curve_counts, height_at_exponent, height_at_offset }
 import ./search
 
 // Exactly 277200 / (rank + 2) ^ 1, out of order.
@@ -208,6 +210,11 @@ test "a reader that goes away ends the tool with 141" with scenarios {
   })
 }
 
+fn options_for(bounds: Bounds) -> Text {
+  "--min-exponent {bounds.exponent.low} --max-exponent {bounds.exponent.high} "
+    + "--min-offset {bounds.offset.low} --max-offset {bounds.offset.high}"
+}
+
 // Returns the number after a label, and the rest of its line.
 fn field(output: Str, label: Str) -> (F64, Text)? {
   line = try output.lines().first_where(line => line.starts_with(label))
@@ -230,8 +237,7 @@ test "the printed numbers agree with the plain formula" (counts: SmallCounts, sm
   // With a thousand times the text, many more of these get an estimate.
   values = floats(counts).map(count => count * 1000.0)
   bounds = small.bounds()
-  arguments = "--min-exponent {bounds.exponent.low} --max-exponent {bounds.exponent.high} "
-    + "--min-offset {bounds.offset.low} --max-offset {bounds.offset.high}"
+  arguments = options_for(bounds)
   with_tool(() => {
     outcome = run_command(arguments, input: values.map(count => "{count}\n").join(""))
     expect outcome.exit_code == 0 and outcome.stdout.starts_with("words: {counts.size}\n")
@@ -477,6 +483,77 @@ test "that warning comes before the table, and stops where the interval does" wi
   })
 }
 
+// By the plain formula, the best log-likelihood of any pair that has a free parameter on a bound.
+fn height_on_bounds(counts: [F64], bounds: Bounds) -> F64 {
+  (exponents, offsets) = (bounds.exponent, bounds.offset)
+  var height = -F64.infinity()
+  if not exponents.is_fixed() {
+    for at in [exponents.low, exponents.high] {
+      height = max(height, height_at_exponent(counts, offsets, at))
+    }
+  }
+
+  if not offsets.is_fixed() {
+    for at in [offsets.low, offsets.high] {
+      height = max(height, height_at_offset(counts, bounds, at))
+    }
+  }
+
+  height
+}
+
+fn expect_warning_if_due(counts: [F64], bounds: Bounds) {
+  input = counts.map(count => "{count}\n").join("")
+  plain = run_command(options_for(bounds), input: input).stdout
+  if plain.contains(no_answer) { return }
+
+  (best, _) = field(plain, "log-likelihood: ") else panic("no log-likelihood")
+  drop = best - height_on_bounds(counts, bounds)
+  full = run_command("{options_for(bounds)} --intervals", input: input).stdout
+
+  // The printed log-likelihood is rounded, so it can't settle a tie.
+  if not drop.is_near(allowed_drop, 1e-3) {
+    for output in [plain, full] { expect output.contains(" a bound") == (drop < allowed_drop) }
+  }
+
+  expect plain.ends_with("\n\n{hemmed_in}\n") == full.ends_with("\n\n{too_narrow}\n")
+  expect not full.contains(hemmed_in)
+}
+
+test "an estimate has a warning just if a pair on a bound fits about equally well" (
+  counts: SmallCounts,
+  small: SmallBounds,
+) with scenarios {
+  scale = each(1.0, 30.0)
+  with_tool(() => expect_warning_if_due(floats(counts).map(count => count * scale), small.bounds()))
+}
+
+// Fixes a parameter, or puts each of its bounds either near that end of its interval or well clear.
+fn bounds_near(estimate: F64, interval: Range, edit rng: random.Rng) -> (F64, F64) {
+  if rng.below(5) == 0 { return (estimate, estimate) }
+  ends = [interval.low, interval.high].map(end => {
+    reach = if rng.below(2) == 0 { 0.7 + 0.6 * rng.float() } else { 3.0 }
+    max(0.0, estimate + (end - estimate) * reach)
+  })
+
+  (ends[0], ends[1])
+}
+
+test "so has one from counts like a text's, with bounds near its intervals' ends" (seed: u32)
+    with scenarios {
+  var rng = random.new(seed)
+  counts = curve_counts(5 + rng.below(100), 0.7 + rng.float(), 5.0 * rng.float(), top: 1e5)
+    .map(count => (count * (0.99 + 0.02 * rng.float())).round())
+  ranking = ranked_from(1, counts)
+  best = search.walk_ridge(ranking, bounded()).best
+  wide = intervals.find(ranking, bounded(), best)
+  bounds = bounded(
+    bounds_near(best.exponent, wide.exponent, edit rng),
+    bounds_near(best.offset, wide.offset, edit rng),
+  )
+  with_tool(() => expect_warning_if_due(counts, bounds))
+}
+
 test "--table adds a row for each word" with scenarios {
   input = "of 69300\nthe 92400\nand 55440\nto 46200\nin 34650\na 39600\n"
   with_tool(() => {
@@ -676,9 +753,7 @@ test "the table follows the same report, and agrees with the plain formula" (
   lines = listed.map(((count, word)) => "{word} {count}\n").join("")
   (first, input) = if skips_first { (2, "{lines}top 9000000\n") } else { (1, lines) }
   bounds = small.bounds()
-  arguments = "--min-exponent {bounds.exponent.low} --max-exponent {bounds.exponent.high} "
-    + "--min-offset {bounds.offset.low} --max-offset {bounds.offset.high} "
-    + "--intervals --min-rank {first}"
+  arguments = "{options_for(bounds)} --intervals --min-rank {first}"
 
   best = search.walk_ridge(ranked_from(first, values.map(count => F64(count))), bounds).best
   weights = List.filled_by(values.size, at => (F64(first + at) + best.offset).pow(-best.exponent))
