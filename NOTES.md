@@ -17,11 +17,13 @@ None.
 11. If a table has expected counts, they add up to the observed ones, apart from rounding.
 12. Asking for the table changes nothing in the report above it.
 13. A run that gives me no estimate gives me no expected counts.
+14. If I get an estimate, and a pair with a free parameter on its bound fits about equally well, I'm warned, with or without `--intervals`.
 
 ## Other rules
 - Words are compared byte for byte, so `The` and `the` are two words.
 - A word that's listed twice is refused.
 - Lifting the upper bounds may at most double the time that an ordinary text takes.
+- Looking for a pair on a bound that fits about equally well may add at most a half to the time that an ordinary text takes.
 - With `--intervals`, an ordinary text may take three times as long as without.
 - With `--table`, an ordinary text may take twice as long as without.
 - Lower bounds aren't lifted, and a best pair on a lifted bound doesn't itself withhold an estimate.

@@ -35,6 +35,16 @@ Each line is a word and its count with spaces or tabs between, or just a count. 
 
 An estimate that lands on a bound is flagged. To fix a parameter, give it equal bounds. The log-likelihood is the sum of count × ln(probability), without the multinomial coefficient.
 
+Your bounds can make an estimate look surer than it is. So if neither estimate is on a bound, and `--intervals` isn't given but would show an end on a bound, the report ends with a warning, before any table. A fixed parameter doesn't count as on a bound. These counts can't be separated with the default bounds:
+
+    $ printf '%s\n' 3696 2772 2218 1848 1584 1386 | out/zipf-fit --min-exponent 0.8
+    words: 6
+    exponent: 1.000713
+    offset: 2.003337
+    log-likelihood: -23410.1536
+
+    A pair on a bound fits about equally well, so the bounds may hide quite different pairs.
+
 It exits with 0 for either kind of report, 1 for bad counts, a rank past the last word or chosen ranks whose counts are all 0, 2 for bad options or a file that can't be read, and 3 if the output can't be written, or 141 if that's because a pipe was closed. A million different words take about 10 seconds.
 
 ## Seeing where the curve misses
@@ -103,9 +113,9 @@ Below, *first* is the first rank that's fitted, which is 1 unless you give `--mi
 - Both parameters are free, and equal probabilities fit about as well as any probabilities could.
 - No more words are fitted than there are free parameters.
 
-**Intervals** use that same limit, rounding error included. That starts to widen them in the sixth place at about a billion words, and beyond some trillions it alone sets their width. The offsets are searched again on the weighted points, in steps of about 4% in first + offset near the estimate. A lower peak can be missed if it shares such a step with a dip.
+**Intervals** use that same limit, rounding error included. That starts to widen them in the sixth place at about a billion words, and beyond some trillions it alone sets their width. The offsets are searched again on the weighted points, in steps of about 4% in first + offset near the estimate. A lower peak can be missed if it shares such a step with a dip. Without `--intervals`, it's quicker to search along each bound for a pair that meets the limit, so the intervals are only worked out if rounding could decide that.
 
-**The limit of lifting.** Nothing is tried below your lower bounds, or above 1,000,000,000 unless your own bound is higher. So a lower bound can still hide quite different pairs, and so can that billion. With enough words or large enough counts, even nearly flat ones tell an offset of a billion from a quarter of that. They then get an estimate within your bounds, flagged if it's on one.
+**The limit of lifting.** Nothing is tried below your lower bounds, or above 1,000,000,000 unless your own bound is higher. So a lower bound can still hide quite different pairs, and so can that billion. You're warned if a pair on one of your own bounds fits about equally well. With enough words or large enough counts, even nearly flat ones tell an offset of a billion from a quarter of that. They then get an estimate within your bounds, flagged if it's on one.
 
 **To estimate one parameter from counts that can't separate the two, fix the other,** as with `--min-offset 2.7 --max-offset 2.7`. No bound is lifted then, and the estimate holds only for the value that you chose.
 
@@ -122,7 +132,7 @@ Proved, for every run that doesn't crash or go on forever:
 - **The verdict.** You get no estimate if the search finds rivals within your bounds, or there are no more words than free parameters. With neither parameter fixed, you also get none if it finds rivals with the upper bounds lifted, or judges the counts to be even. Otherwise you get one.
 - **Lifting** raises each upper bound to 1,000,000,000 if it's lower, and changes nothing else.
 - **Intervals.** Before rounding, an interval holds its estimate. It also holds every pair that its search returns, once an end that's very near a bound is moved onto it. That its ends are in the right place is only tested.
-- **Bounds and flags.** Every pair and interval that's shown is within your bounds. A value is printed as on its lower bound, on its upper bound or fixed exactly when it is, and rounding never moves it onto a bound, off one or past one. You're warned exactly when an estimate or an interval's end is on a bound, unless that parameter is fixed.
+- **Bounds and flags.** Every pair and interval that's shown is within your bounds. A value is printed as on its lower bound, on its upper bound or fixed exactly when it is, and rounding never moves it onto a bound, off one or past one. You're warned that an estimate, or the end of an interval that's shown, is on a bound exactly when it is, unless that parameter is fixed. An estimate with no intervals and no such warning gets the warning about a pair on a bound exactly when the search along the bounds says that an interval would reach one. That this search is right is only tested.
 - **The table's words and counts.** Each line's word and count stay together, and are ranked by the count's exact value, however long it is, and then by the word's bytes. Each fitted rank gets one row, in order, with that word, and that count without leading zeros. So no row has a higher count than the row above it. The table has an `expected` column exactly when there's an estimate. The numbers in that column are only tested.
 
 Checked on every call, by a check that's proved never to be skipped:
@@ -132,6 +142,7 @@ The proofs stop at the arithmetic. They take the program's own log-likelihood, i
 - That the log-likelihood is right, and that no pair within the bounds is more likely, even if there are two peaks, or a bound is close to a peak or a dip. These are compared with the plain formula on generated counts and bounds, and with curves whose parameters are known.
 - That no rivals are missed. Generated counts are scaled to the point where they gain an estimate, and both sides of it are compared with the plain formula. Other tests sit on the edges of 2, 0.25, 4 and 1.92.
 - That an interval's ends are right, and that it leaves out no pair that fits about equally well. The plain formula is tried just inside and outside each end, on generated counts and bounds, and on ridges with two peaks.
+- That an estimate has a warning just if a pair with a free parameter on its bound fits about equally well, with or without `--intervals`. That's compared with the plain formula on generated counts and bounds, and with the intervals for bounds at their very ends.
 - That the table's expected counts are those of the estimate before it's rounded, and add up to the observed ones, and that its header suits its rows.
 - That chosen ranks get the weights of their own numbers, and that only the ranks that should be are refused.
 - That the weighted points give the same sums and the same verdict as the ranks that they replace, and keep lifting and intervals cheap.

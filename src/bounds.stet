@@ -40,6 +40,12 @@ pub fn Range.landing(self, value: F64) -> Landing {
   :inside
 }
 
+// True if either value is on a bound, unless that parameter is fixed.
+pub fn Bounds.are_touched_by(self, exponent: F64, offset: F64) -> Bool {
+  @exponent.landing(exponent) is :on_lower | :on_upper
+    or @offset.landing(offset) is :on_lower | :on_upper
+}
+
 // A search can miss by about this much through rounding, as a fraction of 1 + the value.
 const search_error = 1e-9
 
@@ -49,4 +55,19 @@ pub fn Range.snap(self, value: F64) -> F64 {
 
   nearer = if value - @low <= @high - value { @low } else { @high }
   if (value - nearer).abs() <= search_error * (1.0 + nearer) { nearer } else { value }
+}
+
+// Returns the values that snap onto each bound, unless the parameter is fixed.
+fn Range.rims(self) -> List<Range> {
+  if @is_fixed() { return [] }
+  [
+    Range { low: @low, high: min(@low + search_error * (1.0 + @low), @high) },
+    Range { low: max(@high - search_error * (1.0 + @high), @low), high: @high },
+  ]
+}
+
+// Returns a thin strip along each bound of a free parameter. Their pairs count as on a bound.
+pub fn Bounds.rims(self) -> List<Bounds> {
+  @exponent.rims().map(exponent => Bounds { ..self, exponent })
+    + @offset.rims().map(offset => Bounds { ..self, offset })
 }

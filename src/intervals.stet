@@ -19,6 +19,29 @@ pub spec fn Intervals.is_within(self, bounds: Bounds) -> Bool {
     and @offset.high <= bounds.offset.high
 }
 
+pub fn Intervals.reach_bound(self, bounds: Bounds) -> Bool {
+  bounds.are_touched_by(@exponent.low, @offset.low)
+    or bounds.are_touched_by(@exponent.high, @offset.high)
+}
+
+// True if `find` would give an end on a bound. That can nearly double the time of a short text's
+// fit, so this just searches along the bounds, and only calls it to settle a close call.
+pub fn would_reach_bound(ranking: Ranking, bounds: Bounds, estimate: Fit) -> Bool {
+  proved require search.is_within(estimate, bounds)
+
+  if bounds.are_touched_by(estimate.exponent, estimate.offset) { return true }
+
+  rims = bounds.rims()
+  if rims.is_empty() { return false }
+
+  condensed = ranking.condensed()
+  costs = rims.map(rim => search.walk_ridge(condensed, rim).best.cost)
+  cost = costs.min() else panic("there are some rims")
+  standard = Standard(condensed, Family(condensed, estimate.offset).cost(estimate.exponent))
+  if standard.is_close_call(cost) { return find(ranking, bounds, estimate).reach_bound(bounds) }
+  standard.margin(cost) >= 0.0
+}
+
 pub fn find(ranking: Ranking, bounds: Bounds, estimate: Fit) -> Intervals {
   proved require search.is_within(estimate, bounds)
 

@@ -100,6 +100,31 @@ test "they agree for counts like a text's, with bounds that cut through them" (s
   expect_plain_intervals(counts, bounded(cuts[0], cuts[1]))
 }
 
+fn expect_reach_is_foreseen(ranking: Ranking, bounds: Bounds) {
+  if flatness.judge(ranking, bounds) is :separated(best) {
+    expect would_reach_bound(ranking, bounds, best)
+      == find(ranking, bounds, best).reach_bound(bounds)
+  }
+}
+
+test "searching along the bounds agrees with the intervals, even at their very ends" (seed: u32) {
+  var rng = random.new(seed)
+  top = 10.0.pow(5.0 + 15.0 * rng.float())
+  counts = curve_counts(8 + rng.below(100), 0.7 + rng.float(), 1.0 + 4.0 * rng.float(), top)
+  ranking = ranked_from(1 + rng.below(2), counts.map(count => count.round()))
+  wide = intervals_of(ranking)
+
+  // An end snaps onto a bound that's this far away, or less.
+  hair = 1e-9 * each(0.0, 0.9, 1.0, 1.1)
+  (exponent, offset) = (wide.exponent, wide.offset)
+  expect_reach_is_foreseen(ranking, match rng.below(4) {
+    0 => bounded(exponents: ((exponent.low - hair) / (1.0 + hair), 10.0))
+    1 => bounded(exponents: (0.0, (exponent.high + hair) / (1.0 - hair)))
+    2 => bounded(offsets: ((offset.low - hair) / (1.0 + hair), 1000.0))
+    else => bounded(offsets: (0.0, (offset.high + hair) / (1.0 - hair)))
+  })
+}
+
 // With the exponent at most 1.4, these give the ridge two peaks, near the offsets 0.6 and 2.
 fn stepped(last: F64, scale: F64) -> List<F64> {
   [2000.0, 920.0, 920.0, 920.0, 920.0, last].map(count => count * scale)
@@ -121,4 +146,11 @@ test "an estimate's intervals span two narrow peaks of the same height" {
   found = intervals_of(ranked(stepped(last, 1e9)), bounds)
   expect found.offset.low.is_near(0.5828, 1e-3) and found.offset.high.is_near(2.0536, 1e-3)
   expect found.exponent.low.is_near(0.9331, 1e-3) and found.exponent.high == 1.4
+}
+
+test "a bound is seen to be reached by a second peak, beyond a dip" (last: u8) {
+  ranking = ranked(stepped(139.0 + F64(last) / 64.0, each(25.0, 50.0, 200.0)))
+  bounds = bounded((0.0, 1.4))
+  best = search.walk_ridge(ranking, bounds).best
+  expect would_reach_bound(ranking, bounds, best) == find(ranking, bounds, best).reach_bound(bounds)
 }

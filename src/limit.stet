@@ -10,14 +10,14 @@ import ./search { Fit }
 const max_log_likelihood_drop = 1.920729410347062
 
 // How far a log-likelihood may fall below the best, and still be about as good.
-pub type Standard { pub readonly best_cost: F64, log_allowed_drop: F64 }
+pub type Standard { pub readonly best_cost: F64, log_allowed_drop: F64, relative_error: F64 }
 
 // With huge counts, rounding alone moves a log-likelihood by more than the test allows. That would
 // make equally good pairs seem to differ, so the allowance includes it.
 pub fn Standard.new(ranking: Ranking, best_cost: F64) -> Standard {
   relative_error = 64.0 * F64.epsilon() * (1.0 + max(ranking.log_total, best_cost))
   log_allowed_drop = logs.add(max_log_likelihood_drop.ln(), best_cost + relative_error.ln())
-  Standard { best_cost, log_allowed_drop }
+  Standard { best_cost, log_allowed_drop, relative_error }
 }
 
 // Returns 1 for the best fit, 0 at the limit, and less beyond it. It goes by the square root of the
@@ -26,6 +26,11 @@ pub fn Standard.margin(self, cost: F64) -> F64 {
   if cost <= @best_cost { return 1.0 }
   log_drop = cost + (-(@best_cost - cost).expm1()).ln()
   1.0 - ((log_drop - @log_allowed_drop) / 2.0).exp()
+}
+
+// True if rounding alone could put a cost on either side of the limit.
+pub fn Standard.is_close_call(self, cost: F64) -> Bool {
+  @margin(cost + @relative_error) < 0.0 <= @margin(cost - @relative_error)
 }
 
 pub spec fn is_good(fit: Fit, ranking: Ranking, standard: Standard) -> Bool {

@@ -80,7 +80,7 @@ claim before flatness.judge(ranking, bounds) {
 
 // The report is of that verdict, takes its flags from those same bounds, and names those ranks if
 // the user chose them.
-claim before report.text(_, verdict, bounds, shown_ranks, _) {
+claim before report.text(_, verdict, bounds, shown_ranks, _, _) {
   any flatness.judge(ranking, judged_bounds) returned judged {
     identical(judged, verdict)
       and identical(judged_bounds, bounds)
@@ -97,13 +97,13 @@ claim before report.text(_, verdict, bounds, shown_ranks, _) {
 }
 
 // It counts all the words that were listed.
-claim before report.text(word_count, _, _, _, _) {
+claim before report.text(word_count, _, _, _, _, _) {
   any counts.parse(_, _) returned listed { word_count == listed.word_count() }
 }
 
 // It has intervals just if the user asked for them and there's an estimate. They're that
 // estimate's.
-claim before report.text(_, verdict, bounds, _, shown_intervals) {
+claim before report.text(_, verdict, bounds, _, shown_intervals, _) {
   any cli.read<Options>(_, _, _, _, _) returned options {
     if options.intervals and verdict is :separated(fit) {
       shown_intervals is some(shown) and any flatness.judge(ranking, _) returned _ {
@@ -112,6 +112,17 @@ claim before report.text(_, verdict, bounds, _, shown_intervals) {
     } else {
       shown_intervals is none
     }
+  }
+}
+
+// An estimate without intervals is never reported without asking whether they'd reach a bound.
+claim before report.text(_, verdict, bounds, _, shown_intervals, is_hemmed_in) {
+  if shown_intervals is none and verdict is :separated(fit) {
+    any flatness.judge(ranking, _) returned _ {
+      is_hemmed_in == intervals.would_reach_bound(ranking, bounds, fit)
+    }
+  } else {
+    not is_hemmed_in
   }
 }
 
@@ -137,7 +148,7 @@ fn main() -> u8 {
   // A run that ends well has printed the report, then the table if that was asked for, and nothing
   // else.
   claim if result == 0 {
-    any report.text(_, _, _, _, _) returned text {
+    any report.text(_, _, _, _, _, _) returned text {
       any cli.read<Options>(_, _, _, _, _) returned options {
         if options.table {
           any count_table.bytes(_, _, _) returned rows { io.printed() == text.bytes + "\n" + rows }
@@ -193,7 +204,12 @@ fn main() -> u8 {
     none
   }
 
-  var output = report.text(word_count, verdict, bounds, shown_ranks, shown_intervals).into_bytes()
+  is_hemmed_in = not options.intervals
+    and verdict is :separated(fit)
+    and intervals.would_reach_bound(ranking, bounds, fit)
+
+  var output = report.text(word_count, verdict, bounds, shown_ranks, shown_intervals, is_hemmed_in)
+    .into_bytes()
   if options.table {
     ranked = entries.ranked(counts.entries_in(input, layout))
     output.push('\n')

@@ -4,13 +4,15 @@ import ./flatness { Reason, Verdict }
 import ./intervals { Intervals }
 import ./search { Fit }
 
-// `ranks` are the first and the last that were fitted, if the user chose them.
+// `ranks` are the first and the last that were fitted, if the user chose them. `is_hemmed_in` says
+// that an interval would reach a bound, if the user didn't ask for them.
 pub fn text(
   word_count: Size,
   verdict: Verdict,
   bounds: Bounds,
   ranks: (Int, Int)? = none,
   intervals: Intervals? = none,
+  is_hemmed_in: Bool = false,
 ) -> Text {
   // Every caller has to show that each pair is within the bounds that it passes here.
   proved require match verdict {
@@ -31,7 +33,7 @@ pub fn text(
         + flagged(fit.offset, bounds.offset)
         + "\nlog-likelihood: {log_likelihood(fit.cost)}\n"
         + due_intervals(intervals, bounds)
-        + due_warnings(fit, intervals, bounds)
+        + due_warnings(fit, intervals, is_hemmed_in, bounds)
   }
 
   // Any other report says that there's no answer, and has no lines for one.
@@ -44,7 +46,7 @@ pub fn text(
   }
 
   body = match verdict {
-    :separated(fit) => estimate(fit, intervals, bounds)
+    :separated(fit) => estimate(fit, intervals, is_hemmed_in, bounds)
     :inseparable(best_cost, reason) => no_estimate(best_cost, reason, bounds)
   }
 
@@ -80,13 +82,15 @@ spec fn due_interval(name: Str, interval: Range, range: Range) -> [u8] {
   "{name} interval: " + flagged(interval.low, range) + " to " + flagged(interval.high, range) + "\n"
 }
 
-spec fn due_warnings(fit: Fit, intervals: Intervals?, bounds: Bounds) -> [u8] {
+spec fn due_warnings(fit: Fit, intervals: Intervals?, is_hemmed_in: Bool, bounds: Bounds) -> [u8] {
   for_estimate =
     is_on_bound(fit.exponent, bounds.exponent) or is_on_bound(fit.offset, bounds.offset)
   for_interval = intervals is some(shown)
     and (ends_on_bound(shown.exponent, bounds.exponent)
       or ends_on_bound(shown.offset, bounds.offset))
   match (for_estimate, for_interval) {
+    (false, false) if is_hemmed_in =>
+      "\nA pair on a bound fits about equally well, so the bounds may hide quite different pairs.\n"
     (false, false) => ""
     (true, false) => "\nAn estimate is on a bound, so a better fit may lie beyond it.\n"
     (false, true) => "\nAn interval reaches a bound, so it may be too narrow.\n"
@@ -147,14 +151,14 @@ fn rival(fit: Fit, bounds: Bounds) -> Text {
   "exponent {exponent}, offset {offset}, log-likelihood {log_likelihood(fit.cost)}"
 }
 
-fn estimate(fit: Fit, intervals: Intervals?, bounds: Bounds) -> Text {
+fn estimate(fit: Fit, intervals: Intervals?, is_hemmed_in: Bool, bounds: Bounds) -> Text {
   lines = """
     exponent: {parameter(fit.exponent, bounds.exponent)}
     offset: {parameter(fit.offset, bounds.offset)}
     log-likelihood: {log_likelihood(fit.cost)}
 
     """
-  lines + interval_lines(intervals, bounds) + warnings(fit, intervals, bounds)
+  lines + interval_lines(intervals, bounds) + warnings(fit, intervals, is_hemmed_in, bounds)
 }
 
 fn interval_lines(intervals: Intervals?, bounds: Bounds) -> Text {
@@ -172,26 +176,25 @@ fn interval_line(name: Str, interval: Range, range: Range) -> Text {
   "{name} interval: {parameter(interval.low, range)} to {parameter(interval.high, range)}\n"
 }
 
-fn warnings(fit: Fit, intervals: Intervals?, bounds: Bounds) -> Text {
-  claim result == due_warnings(fit, intervals, bounds)
+fn warnings(fit: Fit, intervals: Intervals?, is_hemmed_in: Bool, bounds: Bounds) -> Text {
+  claim result == due_warnings(fit, intervals, is_hemmed_in, bounds)
 
   var lines = ""
-  if touches_bound(fit.exponent, fit.offset, bounds) {
+  if bounds.are_touched_by(fit.exponent, fit.offset) {
     lines.add("An estimate is on a bound, so a better fit may lie beyond it.\n")
   }
 
-  if intervals is some(shown)
-      and (touches_bound(shown.exponent.low, shown.offset.low, bounds)
-        or touches_bound(shown.exponent.high, shown.offset.high, bounds)) {
+  if intervals is some(shown) and shown.reach_bound(bounds) {
     lines.add("An interval reaches a bound, so it may be too narrow.\n")
   }
 
-  if lines.is_empty() { lines } else { "\n{lines}" }
-}
+  if lines.is_empty() and is_hemmed_in {
+    lines.add(
+      "A pair on a bound fits about equally well, so the bounds may hide quite different pairs.\n"
+    )
+  }
 
-fn touches_bound(exponent: F64, offset: F64, bounds: Bounds) -> Bool {
-  bounds.exponent.landing(exponent) is :on_lower | :on_upper
-    or bounds.offset.landing(offset) is :on_lower | :on_upper
+  if lines.is_empty() { lines } else { "\n{lines}" }
 }
 
 table flag(landing: Landing) -> Str {

@@ -73,6 +73,8 @@ test "counts and bounds of any size give a report of finite numbers" (
   with_intervals = text(ranking.word_count(), :separated(best), bounds, intervals: found)
   expect not with_intervals.contains("NaN") and not with_intervals.contains("Infinity")
 
+  expect intervals.would_reach_bound(ranking, bounds, best) == found.reach_bound(bounds)
+
   // The proofs about the best pair leave out a NaN, which could hide among the pairs that lost.
   ridge = search.walk_ridge(ranking, bounds)
   expect ridge.points.all(point => not point.cost.is_nan())

@@ -30,3 +30,20 @@ plain=$(milliseconds)
 with=$(milliseconds --intervals)
 grep -q '^offset interval: ' out || { echo "a text got: $(cat out)"; exit 1; }
 [ "$with" -le $((plain * 3)) ] || { echo "plain: $plain ms, with intervals: $with ms"; exit 1; }
+
+nanoseconds() {
+  start=$(date +%s%N)
+  "$PROGRAM" text "$@" > out
+  echo $(($(date +%s%N) - start))
+}
+
+# Looking for a pair on a bound may add a half to the time of a fit. For a text as short as this
+# it adds about a tenth, and intervals add over a half, so it has to be clearly the quicker. Other
+# work can double a run's time, so the two take turns, and most turns decide.
+curve 500 400 > text
+wins=0
+for _ in $(seq 100); do
+  if [ $(($(nanoseconds) * 10)) -le $(($(nanoseconds --intervals) * 9)) ]; then wins=$((wins + 1)); fi
+done
+grep -q '^offset interval: ' out || { echo "a short text got: $(cat out)"; exit 1; }
+[ "$wins" -ge 50 ] || { echo "a plain fit was clearly quicker in only $wins turns of 100"; exit 1; }
