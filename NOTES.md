@@ -20,6 +20,7 @@ None.
 14. If I get an estimate, and a pair with a free parameter on its bound fits about equally well, I'm warned, with or without `--intervals`.
 
 ## Other rules
+- Every recipe in README.md gives the same counts in any locale, for UTF-8 and Latin-1 texts alike.
 - Words are compared byte for byte, so `The` and `the` are two words.
 - A word that's listed twice is refused.
 - Lifting the upper bounds may at most double the time that an ordinary text takes.

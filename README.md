@@ -22,7 +22,9 @@ Build it with `stet release -o out/zipf-fit`. Then give it a file, or standard i
 
 Each line is a word and its count with spaces or tabs between, or just a count. Counts are whole numbers of any size, in any order. A count of 0 still takes up a rank. To start from a text:
 
-    tr -s '[:space:]' '\n' < README.md | grep . | sort | uniq -c | out/zipf-fit --count-first
+    (export LC_ALL=C; tr -s '[:space:]' '\n' < README.md | grep -a . | sort | uniq -c) | out/zipf-fit --count-first
+
+Keep `LC_ALL=C` and `-a`. They make each step take the text as bytes, so UTF-8 and Latin-1 texts get the same counts in any locale. Words are split only at ASCII whitespace.
 
 | Option | Default | |
 |-|-|-|
@@ -79,7 +81,7 @@ A report with no estimate has its table too, but without the `expected` column, 
 A longer text has more rare words, and they move the exponent. So fit the same ranks of both texts, with the same bounds, and ask for intervals:
 
     for text in first.txt second.txt; do
-      tr -s '[:space:]' '\n' < "$text" | grep . | sort | uniq -c |
+      (export LC_ALL=C; tr -s '[:space:]' '\n' < "$text" | grep -a . | sort | uniq -c) |
         out/zipf-fit --count-first --max-rank 200 --intervals
     done
 
@@ -149,3 +151,4 @@ The proofs stop at the arithmetic. They take the program's own log-likelihood, i
 - That nothing overflows, underflows or gives a NaN, with counts of thousands of digits and bounds up to the largest float.
 - That counts and options are read as you wrote them, that all valid ones are accepted, and that each failure gets the right exit code.
 - That the printed digits are right, that a value is moved onto a bound only if it's very near, and that a report that shows no pair words its reason correctly.
+- That this page's examples print what's shown, and that its recipes keep every word of a text or a table, whatever its bytes, in the C, UTF-8 and Latin-1 locales.
