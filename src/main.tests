@@ -666,6 +666,48 @@ test "equal counts are in byte order, and a count of 0 has its row" with scenari
   })
 }
 
+test "a word that has a double quote is quoted, and is ranked as it was given" with scenarios {
+  arguments = "--table --min-exponent 1 --max-exponent 1 --min-offset 0 --max-offset 0"
+  input = "work\" 100\nthe 670\n\"work 200\n=a 100\n\" 100\nit's 200\na\"\"b 100\n"
+  with_tool(() => {
+    expect run_command(arguments, input: input) == printed([
+      "words: 7",
+      "exponent: 1 (fixed by its bounds)",
+      "offset: 0 (fixed by its bounds)",
+      "log-likelihood: -2432.2499",
+      "",
+      "rank\tword\tobserved\texpected",
+      "1\tthe\t670\t566.94",
+      "2\t\"\"\"work\"\t200\t283.47",
+      "3\tit's\t200\t188.98",
+      "4\t\"\"\"\"\t100\t141.74",
+      "5\t=a\t100\t113.39",
+      "6\t\"a\"\"\"\"b\"\t100\t94.49",
+      "7\t\"work\"\"\"\t100\t80.99",
+    ])
+  })
+}
+
+test "it's quoted in a table with no expected counts too" with scenarios {
+  input = "of 100\nthe 9000\nin 99\n\"a 101\nand 100\n"
+  with_tool(() => {
+    expect run_command("--table --intervals --min-rank 2", input: input) == printed([
+      "words: 5",
+      "ranks: 2 to 5",
+      "best log-likelihood: -554.5087",
+      "",
+      no_answer,
+      "The counts are so even that exponent 0 fits about as well as any curve, at any offset.",
+      "",
+      "rank\tword\tobserved",
+      "2\t\"\"\"a\"\t101",
+      "3\tand\t100",
+      "4\tof\t100",
+      "5\tin\t99",
+    ])
+  })
+}
+
 test "an expected count of a billion or more has ten significant digits" with scenarios {
   arguments = "--table --min-exponent 1 --max-exponent 1 --min-offset 0 --max-offset 0"
   input = "of 587654321\nthe 1234567891\nand 377777788\n"
