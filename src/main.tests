@@ -1,9 +1,10 @@
 // These tests run the real main on a simulated machine.
+import csv
 import math
 import random
 import server/scenarios { CommandResult, run_command, start_command }
 import ./helpers {
-  SmallBounds, SmallCounts, floats, pairs_within, plain_log_likelihood, ranked_from,
+  SmallBounds, SmallCount, SmallCounts, floats, pairs_within, plain_log_likelihood, ranked_from,
 }
 import ./helpers { allowed_drop, bounded, curve_counts, height_at_exponent, height_at_offset }
 import ./search
@@ -816,6 +817,32 @@ test "the table follows the same report, and agrees with the plain formula" (
       } else {
         expect rows[at] == start
       }
+    }
+  })
+}
+
+// Pieces of words that a reader of tables might take for something else.
+const pieces: List<Text> = ["\"", "\"\"", "'", ",", ";", "\\", "=", "#", "a", "é", "\u{2028}"]
+type Piece = Int where 0 <= it < pieces.size
+type Spelling = List<Piece> where 1 <= it.size <= 4
+type Spellings = List<(Spelling, SmallCount)> where 1 <= it.size <= 12
+
+test "a standard reader gets back each word and its count" (drawn: Spellings, is_fixed: Bool)
+    with scenarios {
+  var counts = Map<Text, Int>()
+  for (spelling, count) in drawn { counts[spelling.map(at => pieces[at]).join("")] = count + 1 }
+  listed = counts.map((word, count) => (count, word))
+  input = listed.map(((count, word)) => "{word} {count}\n").join("")
+
+  // With both parameters fixed there's always an estimate, and otherwise there seldom is.
+  arguments = if is_fixed { "--table --max-exponent 0 --max-offset 0" } else { "--table" }
+  with_tool(() => {
+    output = run_command(arguments, input: input).stdout
+    (_, some(saved)) = output.cut_text("\n\nrank\t") else panic("no table")
+    rows = csv.rows("rank\t{saved}", '\t')
+    expect rows.size == 1 + listed.size and rows.all(row => row.size == rows[0].size)
+    for at, (count, word) in listed.sorted_by(pair => (-pair.0, pair.1[..])) {
+      expect rows[at + 1][..3] == ["{at + 1}", word, "{count}"]
     }
   })
 }
