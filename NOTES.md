@@ -18,6 +18,7 @@ None.
 12. Asking for the table changes nothing in the report above it.
 13. A run that gives me no estimate gives me no expected counts.
 14. If I get an estimate, and a pair with a free parameter on its bound fits about equally well, I'm warned, with or without `--intervals`.
+15. Read back with the usual rules for quotes, the table has one row for each fitted rank, with exactly my word and its count.
 
 ## Other rules
 - Every recipe in README.md gives the same counts in any locale, for UTF-8 and Latin-1 texts alike.

@@ -71,7 +71,7 @@ To save the table alone:
 
     out/zipf-fit --table counts.txt | LC_ALL=C sed -n '/^rank[[:blank:]]/,$p' > table.tsv
 
-- `word` is your word, byte for byte. Equal counts are ranked in byte order, so `The` comes before `and`. Bare counts have no such column. Nothing is quoted, so if a word may start with `"` or `=`, have your spreadsheet import the column as text, with no quote character.
+- `word` is your word, byte for byte, unless it has a `"` in it. It's then put between double quotes, with each of its own doubled, so `"work` becomes `"""work"`. Quotes in the input mean nothing special. Equal counts are ranked in the byte order of your own words, so `The` comes before `and`. Bare counts have no such column. A spreadsheet may take a word that starts with `=`, `+` or `-` for a formula, so have it import the column as text.
 - `observed` is your count in full, without leading zeros.
 - `expected` is the fitted ranks' total, times the rank's probability under the estimate, before that's rounded. It has two places, or ten significant digits from a billion up. It's worked out in logarithms, so its last digit can be off if a count has tens of thousands of digits or more.
 
@@ -135,7 +135,7 @@ Proved, for every run that doesn't crash or go on forever:
 - **Lifting** raises each upper bound to 1,000,000,000 if it's lower, and changes nothing else.
 - **Intervals.** Before rounding, an interval holds its estimate. It also holds every pair that its search returns, once an end that's very near a bound is moved onto it. That its ends are in the right place is only tested.
 - **Bounds and flags.** Every pair and interval that's shown is within your bounds. A value is printed as on its lower bound, on its upper bound or fixed exactly when it is, and rounding never moves it onto a bound, off one or past one. You're warned that an estimate, or the end of an interval that's shown, is on a bound exactly when it is, unless that parameter is fixed. An estimate with no intervals and no such warning gets the warning about a pair on a bound exactly when the search along the bounds says that an interval would reach one. That this search is right is only tested.
-- **The table's words and counts.** Each line's word and count stay together, and are ranked by the count's exact value, however long it is, and then by the word's bytes. Each fitted rank gets one row, in order, with that word, and that count without leading zeros. So no row has a higher count than the row above it. The table has an `expected` column exactly when there's an estimate. The numbers in that column are only tested.
+- **The table's words and counts.** Each line's word and count stay together, and are ranked by the count's exact value, however long it is, and then by the word's bytes. Each fitted rank gets one row, in order, with that word, quoted if it has a `"`, and that count without leading zeros. So no row has a higher count than the row above it. The table has an `expected` column exactly when there's an estimate. The numbers in that column are only tested.
 
 Checked on every call, by a check that's proved never to be skipped:
 - Two pairs that are shown as rivals really are rivals, before they're rounded.
@@ -146,6 +146,7 @@ The proofs stop at the arithmetic. They take the program's own log-likelihood, i
 - That an interval's ends are right, and that it leaves out no pair that fits about equally well. The plain formula is tried just inside and outside each end, on generated counts and bounds, and on ridges with two peaks.
 - That an estimate has a warning just if a pair with a free parameter on its bound fits about equally well, with or without `--intervals`. That's compared with the plain formula on generated counts and bounds, and with the intervals for bounds at their very ends.
 - That the table's expected counts are those of the estimate before it's rounded, and add up to the observed ones, and that its header suits its rows.
+- That a standard reader of tab-separated files gets back each word and its count.
 - That chosen ranks get the weights of their own numbers, and that only the ranks that should be are refused.
 - That the weighted points give the same sums and the same verdict as the ranks that they replace, and keep lifting and intervals cheap.
 - That nothing overflows, underflows or gives a NaN, with counts of thousands of digits and bounds up to the largest float.

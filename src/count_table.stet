@@ -50,9 +50,13 @@ spec fn due_rows(ranked: [Entry], first_rank: Int, size: Int, log_expected: [F64
 }
 
 spec fn due_row(rank: Int, entry: Entry, log_expected: F64?) -> [u8] {
-  word = if entry.word.size == 0 { "" } else { entry.word + "\t" }
+  word = if entry.word.size == 0 { "" } else { due_word(entry.word) + "\t" }
   end = if log_expected is some(log_count) { "\t{expected(log_count)}\n" } else { "\n" }
   "{rank}\t" + word + entry.count() + end
+}
+
+spec fn due_word(word: [u8]) -> [u8] {
+  if word.has('"') { `"` + word.replace(`"`, `""`) + `"` } else { word }
 }
 
 fn header(first: Entry, has_expected: Bool) -> Text {
@@ -65,13 +69,26 @@ fn add_row(edit output: List<u8>, rank: Int, entry: Entry, log_expected: F64?) {
 
   output.extend("{rank}\t")
   if not entry.word.is_empty() {
-    output.extend(entry.word)
+    add_word(edit output, entry.word)
     output.push('\t')
   }
 
   output.extend(entry.count())
   if log_expected is some(log_count) { output.extend("\t{expected(log_count)}") }
   output.push('\n')
+}
+
+// A reader takes a bare quote to open a field that runs on to the next one, even across rows.
+fn add_word(edit output: List<u8>, word: [u8]) {
+  claim output == old output + due_word(word)
+
+  if word.has('"') {
+    output.push('"')
+    output.append(word.replace(`"`, `""`))
+    output.push('"')
+  } else {
+    output.extend(word)
+  }
 }
 
 // A count that rounds to a billion is shown as one, since an exact billion may come back from its

@@ -3,12 +3,14 @@
 set -eu
 export LC_ALL=C
 
-# Most counts are tied, and the lines are in no useful order. No word is valid UTF-8.
+# Most counts are tied, and the lines are in no useful order. No word is valid UTF-8, and every
+# tenth has a quote.
 text() {
   awk -v words="$1" 'BEGIN {
     for (line = 1; line <= words; line++) {
       rank = 1 + (line * 7919) % words
-      printf "%x\351 %.0f\n", (line * 104729) % words, 3 * words / (rank + 2.7) ^ 1.1
+      quote = line % 10 ? "" : "\""
+      printf "%s%x\351 %.0f\n", quote, (line * 104729) % words, 3 * words / (rank + 2.7) ^ 1.1
     }
   }'
 }
@@ -17,7 +19,8 @@ text() {
 text 1000000 > counts
 "$PROGRAM" counts --table > out
 sed -n '/^rank[[:blank:]]/,$p' out > table
-sort -k2,2nr -k1,1 counts | awk '{ print NR "\t" $1 "\t" $2 }' > sorted
+sort -k2,2nr -k1,1 counts |
+  awk '{ if (gsub(/"/, "\"\"", $1)) $1 = "\"" $1 "\""; print NR "\t" $1 "\t" $2 }' > sorted
 tail -n +2 table | cut -f 1-3 | cmp - sorted
 
 # A million roundings to two places mostly cancel out.
