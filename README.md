@@ -135,7 +135,7 @@ Proved, for every run that doesn't crash or go on forever:
 - **Lifting** raises each upper bound to 1,000,000,000 if it's lower, and changes nothing else.
 - **Intervals.** Before rounding, an interval holds its estimate. It also holds every pair that its search returns, once an end that's very near a bound is moved onto it. That its ends are in the right place is only tested.
 - **Bounds and flags.** Every pair and interval that's shown is within your bounds. A value is printed as on its lower bound, on its upper bound or fixed exactly when it is, and rounding never moves it onto a bound, off one or past one. You're warned that an estimate, or the end of an interval that's shown, is on a bound exactly when it is, unless that parameter is fixed. An estimate with no intervals and no such warning gets the warning about a pair on a bound exactly when the search along the bounds says that an interval would reach one. That this search is right is only tested.
-- **The table's words and counts.** Each line's word and count stay together, and are ranked by the count's exact value, however long it is, and then by the word's bytes. Each fitted rank gets one row, in order, with that word, quoted if it has a `"`, and that count without leading zeros. So no row has a higher count than the row above it. The table has an `expected` column exactly when there's an estimate. The numbers in that column are only tested.
+- **The table's words and counts.** Each line's word and count stay together, and are ranked by the count's exact value, however long it is, and then by the word's bytes. Each fitted rank gets one row, in order, with that word, quoted if it has a `"`, and that count without leading zeros. So no row has a higher count than the row above it. By the usual rules for quotes, a word is read back exactly, and swallows nothing after it. The table has an `expected` column exactly when there's an estimate. The numbers in that column are only tested.
 
 Checked on every call, by a check that's proved never to be skipped:
 - Two pairs that are shown as rivals really are rivals, before they're rounded.
