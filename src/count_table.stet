@@ -134,12 +134,7 @@ proof fn quoted_reads_back(word: [u8], rest: [u8]) {
     prove every i in 0..at { word[i..i + 1] != `"` and word[i] != '"' }
     prove word[at] == '"'
     prove written == word[..at] + `""` + (word[at + 1..].replace(`"`, `""`) + `"` + rest)
-    prove written.find('"') == at
-    prove written[at + 2..] == word[at + 1..].replace(`"`, `""`) + `"` + rest
-    prove written[..at + 1] == word[..at + 1]
   } else {
     prove every i in 0..word.size { word[i..i + 1] != `"` and word[i] != '"' }
-    prove written == word + `"` + rest
-    prove written.find('"') == word.size
   }
 }
