@@ -2,7 +2,7 @@
 import csv
 import math
 import random
-import server/scenarios { CommandResult, run_command, start_command }
+import server/scenarios { CommandResult, run_command, start_command, write_file }
 import ./helpers {
   SmallBounds, SmallCount, SmallCounts, floats, pairs_within, plain_log_likelihood, ranked_from,
 }
@@ -862,5 +862,98 @@ test "a steep exponent leaves the first rank the whole total" with scenarios {
   with_tool(() => {
     output = run_command("--table --min-exponent 1e308 --max-exponent 1e308", input: "5\n9\n1\n")
     expect output.stdout.ends_with("expected\n1\t9\t15.00\n2\t5\t0.00\n3\t1\t0.00\n")
+  })
+}
+
+test "a file's byte-order mark, CR LF, blank lines and padding don't reach the table"
+    with scenarios {
+  with_tool(() => {
+    write_file(
+      "counts.txt",
+      "\u{feff}de 41000\r\n\r\n  la\t090000  \r\n1984   9900\r\n \t\r\n"
+        + "été 22400\r\net\t14500\r\nLe 7300",
+    )
+    expect run_command("--table counts.txt") == printed([
+      "words: 6",
+      "exponent: 2.137603",
+      "offset: 1.215497",
+      "log-likelihood: -263528.2821",
+      "",
+      "rank\tword\tobserved\texpected",
+      "1\tla\t90000\t90090.63",
+      "2\tde\t41000\t40631.68",
+      "3\tété\t22400\t22776.20",
+      "4\tet\t14500\t14449.95",
+      "5\t1984\t9900\t9931.70",
+      "6\tLe\t7300\t7219.84",
+    ])
+  })
+}
+
+test "bare counts too large for a float are ranked and fitted" with scenarios {
+  input = [225, 900, 100, 400, 144].map(count => "{count}{"0".repeat(400)}\n").join("")
+  with_tool(() => {
+    expect run_command("", input: input)
+      == printed(["words: 5", "exponent: 2", "offset: 1", "log-likelihood: -2.315348359e403"])
+  })
+}
+
+test "a negative offset is only found if the lower bound allows it" with scenarios {
+  input = "346500\n115500\n69300\n49500\n38500\n31500\n"  // 173250 / (rank - 0.5)
+  with_tool(() => {
+    expect run_command("--intervals --min-offset -0.9", input: input) == printed([
+      "words: 6",
+      "exponent: 1",
+      "offset: -0.5",
+      "log-likelihood: -905085.1339",
+      "exponent interval: 0.987242 to 1.012955",
+      "offset interval: -0.514045 to -0.485617",
+    ])
+    expect run_command("", input: input) == printed([
+      "words: 6",
+      "exponent: 1.397299",
+      "offset: 0 (on its lower bound)",
+      "log-likelihood: -906313.3097",
+      "",
+      "An estimate is on a bound, so a better fit may lie beyond it.",
+    ])
+  })
+}
+
+test "two words get neither intervals nor expected counts" with scenarios {
+  with_tool(() => {
+    expect run_command("--table --intervals", input: "of 30\nthe 70\n") == printed([
+      "words: 2",
+      "best log-likelihood: -61.0864",  // 70 * ln(0.7) + 30 * ln(0.3)
+      "",
+      no_answer,
+      "There are too few words. A fit needs one more than it has free parameters.",
+      "",
+      "rank\tword\tobserved",
+      "1\tthe\t70",
+      "2\tof\t30",
+    ])
+  })
+}
+
+test "a bare count among words exits with 1, and its line's number counts blank ones"
+    with scenarios {
+  with_tool(() => {
+    expect run_command("", input: "the 900\nof 400\n\n1984\n")
+      == refused(1, "line 4: either every count has a word, or none has")
+  })
+}
+
+test "zeros rank last wherever they're listed, so choosing only them exits with 1" with scenarios {
+  with_tool(() => {
+    expect run_command("--min-rank 3", input: "0\n900\n0\n400\n")
+      == refused(1, "the chosen ranks have no count above 0 to fit")
+  })
+}
+
+test "bounds in the wrong order exit with 2, though the counts are good" with scenarios {
+  with_tool(() => {
+    expect run_command("--min-offset 5 --max-offset 4", input: "900\n400\n225\n144\n")
+      == refused(2, "--min-offset is above --max-offset (see --help)")
   })
 }
