@@ -2,13 +2,13 @@
 import ./counts { Ranking }
 import ./curve
 import ./entries { Entry }
+import ./flatness { Verdict }
 import ./report
-import ./search { Fit }
 
 // `ranked` has every word that was listed, and `fitted` has just the ranks that get a row.
-pub fn bytes(ranked: [Entry], fitted: Ranking, estimate: Fit?) -> List<u8> {
+pub fn bytes(ranked: [Entry], fitted: Ranking, verdict: Verdict) -> List<u8> {
   claim result
-    == if estimate is some(fit) {
+    == if verdict is :separated(fit) {
       due_header(ranked[0])
         + "\texpected\n"
         + due_rows(
@@ -21,8 +21,8 @@ pub fn bytes(ranked: [Entry], fitted: Ranking, estimate: Fit?) -> List<u8> {
       due_header(ranked[0]) + "\n" + due_rows(ranked, fitted.first_rank, fitted.word_count(), [])
     }
 
-  var output = header(ranked[0], has_expected: estimate is not none).into_bytes()
-  log_counts: List<F64> = if estimate is some(fit) {
+  var output = header(ranked[0], has_expected: verdict is :separated(_)).into_bytes()
+  log_counts: List<F64> = if verdict is :separated(fit) {
     curve.log_expected_counts(fit, fitted)
   } else {
     []

@@ -13,10 +13,6 @@ import ./search { Fit, Ridge }
 pub type Verdict = separated(Fit) | inseparable(best_cost: F64, reason: Reason)
 pub type Reason = too_few_words | even_counts | rivals(Fit, Fit) | rivals_when_lifted
 
-pub fn Verdict.estimate(self) -> Fit? {
-  if self is :separated(fit) { fit } else { none }
-}
-
 // A rival only has to be near the limit of the test. Finer steps would mostly chase rounding.
 const tolerance = 1e-6
 

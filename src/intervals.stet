@@ -24,6 +24,17 @@ pub fn Intervals.reach_bound(self, bounds: Bounds) -> Bool {
     or bounds.are_touched_by(@exponent.high, @offset.high)
 }
 
+// What's known of how far the pairs that fit about equally well reach from an estimate. If its
+// intervals weren't asked for, that's just whether they would reach a bound.
+pub type Reach = intervals(Intervals) | hemmed_in | clear_of_bounds
+
+pub fn reach(ranking: Ranking, bounds: Bounds, estimate: Fit, wants_intervals: Bool) -> Reach {
+  proved require search.is_within(estimate, bounds)
+
+  if wants_intervals { return :intervals(find(ranking, bounds, estimate)) }
+  if would_reach_bound(ranking, bounds, estimate) { :hemmed_in } else { :clear_of_bounds }
+}
+
 // True if `find` would give an end on a bound. That can nearly double the time of a short text's
 // fit, so this just searches along the bounds, and only calls it to settle a close call.
 pub fn would_reach_bound(ranking: Ranking, bounds: Bounds, estimate: Fit) -> Bool {

@@ -7,10 +7,10 @@ import ./count_table
 import ./counts
 import ./curve
 import ./entries
-import ./flatness
+import ./flatness { Verdict }
 import ./intervals
 import ./ranks { Rank }
-import ./report
+import ./report { Finding, Report }
 
 // Fits a Zipf-Mandelbrot curve, 1 / (rank + offset) ^ exponent, to word counts.
 // Each line of input is a word and its count, or just a count.
@@ -78,17 +78,24 @@ claim before flatness.judge(ranking, bounds) {
   }
 }
 
+spec fn says_the_same(finding: Finding, verdict: Verdict) -> Bool {
+  match finding {
+    :estimate(fit, _) => identical(verdict, Verdict.separated(fit))
+    :no_estimate(best_cost, reason) => identical(verdict, Verdict.inseparable(best_cost, reason))
+  }
+}
+
 // The report is of that verdict, takes its flags from those same bounds, and names those ranks if
 // the user chose them.
-claim before report.text(_, verdict, bounds, shown_ranks, _, _) {
-  any flatness.judge(ranking, judged_bounds) returned judged {
-    identical(judged, verdict)
-      and identical(judged_bounds, bounds)
+claim before Report.text(shown) {
+  any flatness.judge(ranking, bounds) returned verdict {
+    says_the_same(shown.finding, verdict)
+      and identical(shown.bounds, bounds)
       and any cli.read<Options>(_, _, _, _, _) returned options {
         if options.min_rank is none and options.max_rank is none {
-          shown_ranks is none
+          shown.chosen_ranks is none
         } else {
-          shown_ranks is some((first, last))
+          shown.chosen_ranks is some((first, last))
             and first == ranking.first_rank
             and last == ranking.last_rank()
         }
@@ -97,45 +104,40 @@ claim before report.text(_, verdict, bounds, shown_ranks, _, _) {
 }
 
 // It counts all the words that were listed.
-claim before report.text(word_count, _, _, _, _, _) {
-  any counts.parse(_, _) returned listed { word_count == listed.word_count() }
+claim before Report.text(shown) {
+  any counts.parse(_, _) returned listed { shown.listed_words == listed.word_count() }
 }
 
-// It has intervals just if the user asked for them and there's an estimate. They're that
-// estimate's.
-claim before report.text(_, verdict, bounds, _, shown_intervals, _) {
+// An estimate has intervals just if the user asked for them. They're that estimate's.
+claim before Report.text(shown) {
   any cli.read<Options>(_, _, _, _, _) returned options {
-    if options.intervals and verdict is :separated(fit) {
-      shown_intervals is some(shown) and any flatness.judge(ranking, _) returned _ {
-        identical(shown, intervals.find(ranking, bounds, fit))
-      }
-    } else {
-      shown_intervals is none
+    match shown.finding {
+      :estimate(fit, :intervals(found)) => options.intervals
+        and any flatness.judge(ranking, _) returned _ {
+          identical(found, intervals.find(ranking, shown.bounds, fit))
+        }
+      :estimate(_, :hemmed_in | :clear_of_bounds) => not options.intervals
+      :no_estimate(_, _) => true
     }
   }
 }
 
 // An estimate without intervals is never reported without asking whether they'd reach a bound.
-claim before report.text(_, verdict, bounds, _, shown_intervals, is_hemmed_in) {
-  if shown_intervals is none and verdict is :separated(fit) {
+claim before Report.text(shown) {
+  if shown.finding is :estimate(fit, reach) and reach is not :intervals(_) {
     any flatness.judge(ranking, _) returned _ {
-      is_hemmed_in == intervals.would_reach_bound(ranking, bounds, fit)
+      (reach is :hemmed_in) == intervals.would_reach_bound(ranking, shown.bounds, fit)
     }
-  } else {
-    not is_hemmed_in
   }
 }
 
-// The table ranks the same lines, and has the ranks that were judged and their estimate, if any.
-claim before count_table.bytes(ranked, fitted, estimate) {
+// The table ranks the same lines, and has the ranks that were judged and their verdict.
+claim before count_table.bytes(ranked, fitted, shown_verdict) {
   any counts.parse(input, layout) returned _ {
     ranked == entries.ranked(counts.entries_in(input, layout))
   }
     and any flatness.judge(ranking, _) returned verdict {
-      identical(fitted, ranking) and match verdict {
-        :separated(fit) => estimate is some(shown) and identical(shown, fit)
-        :inseparable(_, _) => estimate is none
-      }
+      identical(fitted, ranking) and identical(shown_verdict, verdict)
     }
 }
 
@@ -148,7 +150,7 @@ fn main() -> u8 {
   // A run that ends well has printed the report, then the table if that was asked for, and nothing
   // else.
   claim if result == 0 {
-    any report.text(_, _, _, _, _, _) returned text {
+    any Report.text(_) returned text {
       any cli.read<Options>(_, _, _, _, _) returned options {
         if options.table {
           any count_table.bytes(_, _, _) returned rows { io.printed() == text.bytes + "\n" + rows }
@@ -171,49 +173,38 @@ fn main() -> u8 {
   options = cli.read<Options>("zipf-fit") catch e { return cli.report(e) }
   input = read_input(options.file) catch e { return complain(2, "{e}") }
   layout: counts.Layout = if options.count_first { :count_first } else { :word_first }
-  listed = counts.parse(input, layout) catch e {
+  var ranking = counts.parse(input, layout) catch e {
     return match e {
       :bad_line(number, problem) => complain(1, "line {number}: {problem.message}")
       :nothing_counted => complain(1, "there is no count above 0 to fit")
     }
   }
 
-  word_count = listed.word_count()
-  ranking = if options.chooses_ranks() {
-    ranks.choose(listed, options.min_rank, options.max_rank) catch e {
-      return match e {
-        :past_last_word => complain(1, "a chosen rank is past the last word (words: {word_count})")
-        :nothing_counted => complain(1, "the chosen ranks have no count above 0 to fit")
-      }
+  listed_words = ranking.word_count()
+  var chosen_ranks: (Int, Int)? = none
+  if options.chooses_ranks() {
+    ranking = ranks.choose(ranking, options.min_rank, options.max_rank) catch e {
+      return complain(1, match e {
+        :past_last_word => "a chosen rank is past the last word (words: {listed_words})"
+        :nothing_counted => "the chosen ranks have no count above 0 to fit"
+      })
     }
-  } else {
-    listed
+
+    chosen_ranks = (ranking.first_rank, ranking.last_rank())
   }
 
   bounds = options.bounds()
-  shown_ranks = if options.chooses_ranks() {
-    (ranking.first_rank, ranking.last_rank())
-  } else {
-    none
-  }
-
   verdict = flatness.judge(ranking, bounds)
-  shown_intervals = if options.intervals and verdict is :separated(fit) {
-    intervals.find(ranking, bounds, fit)
-  } else {
-    none
+  finding: Finding = match verdict {
+    :separated(fit) => :estimate(fit, intervals.reach(ranking, bounds, fit, options.intervals))
+    :inseparable(best_cost, reason) => :no_estimate(best_cost, reason)
   }
 
-  is_hemmed_in = not options.intervals
-    and verdict is :separated(fit)
-    and intervals.would_reach_bound(ranking, bounds, fit)
-
-  var output = report.text(word_count, verdict, bounds, shown_ranks, shown_intervals, is_hemmed_in)
-    .into_bytes()
+  var output = Report { listed_words, chosen_ranks, bounds, finding }.text().into_bytes()
   if options.table {
     ranked = entries.ranked(counts.entries_in(input, layout))
     output.push('\n')
-    output.append(count_table.bytes(ranked, ranking, verdict.estimate()))
+    output.append(count_table.bytes(ranked, ranking, verdict))
   }
 
   io.with_stdout(print => print(output)) catch e {

@@ -1,62 +1,62 @@
 // Words the result.
 import ./bounds { Bounds, Landing, Range }
-import ./flatness { Reason, Verdict }
-import ./intervals { Intervals }
+import ./flatness { Reason }
+import ./intervals { Reach }
 import ./search { Fit }
 
-// `ranks` are the first and the last that were fitted, if the user chose them. `is_hemmed_in` says
-// that an interval would reach a bound, if the user didn't ask for them.
-pub fn text(
-  word_count: Size,
-  verdict: Verdict,
+pub data Report {
+  listed_words: Size,
+  chosen_ranks: (Int, Int)?,  // The first and the last that were fitted, if the user chose them.
   bounds: Bounds,
-  ranks: (Int, Int)? = none,
-  intervals: Intervals? = none,
-  is_hemmed_in: Bool = false,
-) -> Text {
-  // Every caller has to show that each pair is within the bounds that it passes here.
-  proved require match verdict {
-    :separated(fit) => search.is_within(fit, bounds)
-    :inseparable(_, :rivals(a, b)) => search.is_within(a, bounds) and search.is_within(b, bounds)
-    :inseparable(_, :too_few_words | :even_counts | :rivals_when_lifted) => true
+  finding: Finding,
+}
+
+// A verdict, in which an estimate comes with its reach.
+pub type Finding = estimate(Fit, Reach) | no_estimate(best_cost: F64, reason: Reason)
+
+pub fn Report.text(self) -> Text {
+  // Every caller has to show that each pair and interval is within the report's own bounds.
+  proved require match @finding {
+    :estimate(fit, :intervals(shown)) => search.is_within(fit, @bounds) and shown.is_within(@bounds)
+    :estimate(fit, :hemmed_in | :clear_of_bounds) => search.is_within(fit, @bounds)
+    :no_estimate(_, :rivals(a, b)) => search.is_within(a, @bounds) and search.is_within(b, @bounds)
+    :no_estimate(_, :too_few_words | :even_counts | :rivals_when_lifted) => true
   }
 
-  proved require if intervals is some(shown) { shown.is_within(bounds) }
-
   // An estimate is shown with the flags that are due, and no others.
-  claim if verdict is :separated(fit) {
+  claim if @finding is :estimate(fit, reach) {
     result
-      == due_heading(word_count, ranks)
+      == due_heading(@listed_words, @chosen_ranks)
         + "exponent: "
-        + flagged(fit.exponent, bounds.exponent)
+        + flagged(fit.exponent, @bounds.exponent)
         + "\noffset: "
-        + flagged(fit.offset, bounds.offset)
+        + flagged(fit.offset, @bounds.offset)
         + "\nlog-likelihood: {log_likelihood(fit.cost)}\n"
-        + due_intervals(intervals, bounds)
-        + due_warnings(fit, intervals, is_hemmed_in, bounds)
+        + due_intervals(reach, @bounds)
+        + due_warnings(fit, reach, @bounds)
   }
 
   // Any other report says that there's no answer, and has no lines for one.
-  claim if verdict is :inseparable(best_cost, reason) {
+  claim if @finding is :no_estimate(best_cost, reason) {
     result
-      == due_heading(word_count, ranks)
+      == due_heading(@listed_words, @chosen_ranks)
         + "best log-likelihood: {log_likelihood(best_cost)}\n\n"
         + "The exponent and the offset can't be separated, so no pair is the answer.\n"
-        + "{explanation(reason, bounds)}\n"
+        + "{explanation(reason, @bounds)}\n"
   }
 
-  body = match verdict {
-    :separated(fit) => estimate(fit, intervals, is_hemmed_in, bounds)
-    :inseparable(best_cost, reason) => no_estimate(best_cost, reason, bounds)
+  body = match @finding {
+    :estimate(fit, reach) => estimate(fit, reach, @bounds)
+    :no_estimate(best_cost, reason) => no_estimate(best_cost, reason, @bounds)
   }
 
-  rank_line = if ranks is some((first, last)) { "ranks: {first} to {last}\n" } else { "" }
-  "words: {word_count}\n{rank_line}{body}"
+  rank_line = if @chosen_ranks is some((first, last)) { "ranks: {first} to {last}\n" } else { "" }
+  "words: {@listed_words}\n{rank_line}{body}"
 }
 
-spec fn due_heading(word_count: Size, ranks: (Int, Int)?) -> [u8] {
-  (first, last) = ranks else return "words: {word_count}\n"
-  "words: {word_count}\nranks: {first} to {last}\n"
+spec fn due_heading(listed_words: Size, chosen_ranks: (Int, Int)?) -> [u8] {
+  (first, last) = chosen_ranks else return "words: {listed_words}\n"
+  "words: {listed_words}\nranks: {first} to {last}\n"
 }
 
 spec fn flagged(value: F64, range: Range) -> [u8] {
@@ -71,8 +71,8 @@ spec fn due_flag(value: F64, range: Range) -> Str {
   ""
 }
 
-spec fn due_intervals(intervals: Intervals?, bounds: Bounds) -> [u8] {
-  shown = intervals else return ""
+spec fn due_intervals(reach: Reach, bounds: Bounds) -> [u8] {
+  :intervals(shown) = reach else return ""
   due_interval("exponent", shown.exponent, bounds.exponent)
     + due_interval("offset", shown.offset, bounds.offset)
 }
@@ -82,14 +82,14 @@ spec fn due_interval(name: Str, interval: Range, range: Range) -> [u8] {
   "{name} interval: " + flagged(interval.low, range) + " to " + flagged(interval.high, range) + "\n"
 }
 
-spec fn due_warnings(fit: Fit, intervals: Intervals?, is_hemmed_in: Bool, bounds: Bounds) -> [u8] {
+spec fn due_warnings(fit: Fit, reach: Reach, bounds: Bounds) -> [u8] {
   for_estimate =
     is_on_bound(fit.exponent, bounds.exponent) or is_on_bound(fit.offset, bounds.offset)
-  for_interval = intervals is some(shown)
+  for_interval = reach is :intervals(shown)
     and (ends_on_bound(shown.exponent, bounds.exponent)
       or ends_on_bound(shown.offset, bounds.offset))
   match (for_estimate, for_interval) {
-    (false, false) if is_hemmed_in =>
+    (false, false) if reach is :hemmed_in =>
       "\nA pair on a bound fits about equally well, so the bounds may hide quite different pairs.\n"
     (false, false) => ""
     (true, false) => "\nAn estimate is on a bound, so a better fit may lie beyond it.\n"
@@ -151,20 +151,20 @@ fn rival(fit: Fit, bounds: Bounds) -> Text {
   "exponent {exponent}, offset {offset}, log-likelihood {log_likelihood(fit.cost)}"
 }
 
-fn estimate(fit: Fit, intervals: Intervals?, is_hemmed_in: Bool, bounds: Bounds) -> Text {
+fn estimate(fit: Fit, reach: Reach, bounds: Bounds) -> Text {
   lines = """
     exponent: {parameter(fit.exponent, bounds.exponent)}
     offset: {parameter(fit.offset, bounds.offset)}
     log-likelihood: {log_likelihood(fit.cost)}
 
     """
-  lines + interval_lines(intervals, bounds) + warnings(fit, intervals, is_hemmed_in, bounds)
+  lines + interval_lines(reach, bounds) + warnings(fit, reach, bounds)
 }
 
-fn interval_lines(intervals: Intervals?, bounds: Bounds) -> Text {
-  claim result == due_intervals(intervals, bounds)
+fn interval_lines(reach: Reach, bounds: Bounds) -> Text {
+  claim result == due_intervals(reach, bounds)
 
-  shown = intervals else return ""
+  :intervals(shown) = reach else return ""
   interval_line("exponent", shown.exponent, bounds.exponent)
     + interval_line("offset", shown.offset, bounds.offset)
 }
@@ -176,19 +176,19 @@ fn interval_line(name: Str, interval: Range, range: Range) -> Text {
   "{name} interval: {parameter(interval.low, range)} to {parameter(interval.high, range)}\n"
 }
 
-fn warnings(fit: Fit, intervals: Intervals?, is_hemmed_in: Bool, bounds: Bounds) -> Text {
-  claim result == due_warnings(fit, intervals, is_hemmed_in, bounds)
+fn warnings(fit: Fit, reach: Reach, bounds: Bounds) -> Text {
+  claim result == due_warnings(fit, reach, bounds)
 
   var lines = ""
   if bounds.are_touched_by(fit.exponent, fit.offset) {
     lines.add("An estimate is on a bound, so a better fit may lie beyond it.\n")
   }
 
-  if intervals is some(shown) and shown.reach_bound(bounds) {
+  if reach is :intervals(shown) and shown.reach_bound(bounds) {
     lines.add("An interval reaches a bound, so it may be too narrow.\n")
   }
 
-  if lines.is_empty() and is_hemmed_in {
+  if lines.is_empty() and reach is :hemmed_in {
     lines.add(
       "A pair on a bound fits about equally well, so the bounds may hide quite different pairs.\n"
     )

@@ -1,4 +1,5 @@
-import ./counts
+import ./counts { Ranking }
+import ./flatness
 import ./helpers { bounded }
 import ./intervals
 import ./logs
@@ -30,15 +31,28 @@ expect log_likelihood(2.5e12.ln()) == "-2.500000000e12"
 expect log_likelihood(9.99999999999e12.ln()) == "-1.000000000e13"
 expect log_likelihood(2.5.ln() + 4000.0 * 10.0.ln()) == "-2.500000000e4000"
 
+// Intervals are tried whatever the verdict, since few extreme inputs get an estimate.
+fn expect_finite_reports(ranking: Ranking, bounds: Bounds) {
+  judged: Finding = match flatness.judge(ranking, bounds) {
+    :separated(fit) => :estimate(fit, :clear_of_bounds)
+    :inseparable(best_cost, reason) => :no_estimate(best_cost, reason)
+  }
+
+  best = search.walk_ridge(ranking, bounds).best
+  with_intervals = Finding.estimate(best, :intervals(intervals.find(ranking, bounds, best)))
+  chosen_ranks = (ranking.first_rank, ranking.last_rank())
+  for finding in [judged, with_intervals] {
+    output = Report { listed_words: ranking.last_rank(), chosen_ranks, bounds, finding }.text()
+    expect not output.contains("NaN") and not output.contains("Infinity")
+  }
+}
+
 test "extreme counts and bounds give a report of finite numbers" {
   huge = "1{"0".repeat(400)}"
   input = each("9\n5\n1", "7\n0\n0", "{huge}\n1\n1", "{huge}\n{huge}\n0")
   exponents = each((0.0, F64.max_value()), (1e300, F64.max_value()), (0.0, 1e-300))
   offsets = each(((-1.0).nextafter(0.0), 1.0), (1e306, F64.max_value()))
-  ranking = counts.parse(input, :word_first)
-  bounds = bounded(exponents, offsets)
-  output = text(ranking.word_count(), flatness.judge(ranking, bounds), bounds)
-  expect not output.contains("NaN") and not output.contains("Infinity")
+  expect_finite_reports(counts.parse(input, :word_first), bounded(exponents, offsets))
 }
 
 // A count of up to 5,000 digits, and a range whose ends are any floats that the options accept.
@@ -64,15 +78,10 @@ test "counts and bounds of any size give a report of finite numbers" (
     offset: range_above((-1.0).nextafter(0.0), offsets.0, offsets.1),
   }
 
-  output = text(ranking.word_count(), flatness.judge(ranking, bounds), bounds)
-  expect not output.contains("NaN") and not output.contains("Infinity")
+  expect_finite_reports(ranking, bounds)
 
-  // Intervals are tried whatever the verdict, since few of these get an estimate.
   best = search.walk_ridge(ranking, bounds).best
   found = intervals.find(ranking, bounds, best)
-  with_intervals = text(ranking.word_count(), :separated(best), bounds, intervals: found)
-  expect not with_intervals.contains("NaN") and not with_intervals.contains("Infinity")
-
   expect intervals.would_reach_bound(ranking, bounds, best) == found.reach_bound(bounds)
 
   // The proofs about the best pair leave out a NaN, which could hide among the pairs that lost.
@@ -91,9 +100,5 @@ test "extreme counts and bounds give finite numbers for later ranks too" {
   exponents = each((0.0, F64.max_value()), (1e300, F64.max_value()), (0.0, 1e-300))
   offsets = each(((-1.0).nextafter(0.0), 1.0), (1e306, F64.max_value()))
   ranking = counts.parse("{huge}\n{huge}\n{input}", :word_first).between(3, 5)
-  bounds = bounded(exponents, offsets)
-  best = search.walk_ridge(ranking, bounds).best
-  output = text(5, flatness.judge(ranking, bounds), bounds)
-    + text(5, :separated(best), bounds, (3, 5), intervals.find(ranking, bounds, best))
-  expect not output.contains("NaN") and not output.contains("Infinity")
+  expect_finite_reports(ranking, bounded(exponents, offsets))
 }
