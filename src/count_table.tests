@@ -7,7 +7,7 @@ test "an expected count has two places below a billion" {
   expect expected(each(0.004.ln(), -1e300, logs.of_zero)) == "0.00"
 }
 
-test "it has ten significant digits from a billion up" {
+test "an expected count has ten significant digits from a billion up" {
   expect expected(each(999_999_999.996, 999_999_999.999_99, 1e9, 1e9 + 0.4).ln()) == "1.000000000e9"
   expect expected(1_234_567_891.6.ln()) == "1.234567892e9"
   expect expected(9.99999999999e12.ln()) == "1.000000000e13"

@@ -21,7 +21,7 @@ test "expected counts match the plain formula, and add up to the observed ones" 
   }
 }
 
-test "they add up with counts and parameters of any size" {
+test "expected counts add up with counts and parameters of any size" {
   exponent = each(0.0, 1e-300, 1.0, 2000.0, 1e300, F64.max_value())
   offset = each((-1.0).nextafter(0.0), 0.0, 1e300, F64.max_value())
   log_top = each(0.0, 700.0, 12_000.0)

@@ -3,6 +3,9 @@ import math { pi }
 import ./bounds { Bounds, Range }
 import ./counts { Ranking }
 
+// Exactly 277200 / (rank + 2), so the best pair is the exponent 1 and the offset 2.
+pub const sample_counts: List<F64> = [92400.0, 69300.0, 55440.0, 46200.0, 39600.0, 34650.0]
+
 pub type SmallCount = Int where 0 <= it <= 2000
 pub type SmallCounts = List<SmallCount> where 1 <= it.size <= 12 and it.any(count => count > 0)
 

@@ -1,11 +1,10 @@
 import random
 import ./flatness
 import ./helpers { SmallBounds, SmallCounts, bounded, curve_counts, floats, last_passing }
-import ./helpers { allowed_drop, height_at_exponent, height_at_offset, offsets_across }
+import ./helpers {
+  allowed_drop, height_at_exponent, height_at_offset, offsets_across, sample_counts,
+}
 import ./helpers { pairs_within, plain_best_exponent, ranked, ranked_from, scaled_log_likelihood }
-
-// Exactly 277200 / (rank + 2).
-const sample: List<F64> = [92400.0, 69300.0, 55440.0, 46200.0, 39600.0, 34650.0]
 
 fn intervals_of(ranking: Ranking, bounds: Bounds = bounded()) -> Intervals {
   :separated(best) = flatness.judge(ranking, bounds) else panic("there should be an estimate")
@@ -17,30 +16,30 @@ fn is_about(range: Range, low: F64, high: F64) -> Bool {
 }
 
 test "each interval lets the other parameter vary" {
-  found = intervals_of(ranked(sample))
+  found = intervals_of(ranked(sample_counts))
   expect is_about(found.exponent, 0.93174, 1.078231) and is_about(found.offset, 1.693471, 2.355873)
 }
 
 test "a bound on one parameter narrows the other's interval too" {
-  found = intervals_of(ranked(sample), bounded(offsets: (0.0, 2.1)))
+  found = intervals_of(ranked(sample_counts), bounded(offsets: (0.0, 2.1)))
   expect is_about(found.exponent, 0.93174, 1.031519) and found.offset.high == 2.1
 }
 
 test "later ranks have the intervals that the first would, with the offset lowered to match" {
-  found = intervals_of(ranked_from(3, sample), bounded(offsets: (-0.9, 1000.0)))
+  found = intervals_of(ranked_from(3, sample_counts), bounded(offsets: (-0.9, 1000.0)))
   expect is_about(found.exponent, 0.93174, 1.078231) and is_about(found.offset, -0.306529, 0.355873)
 }
 
 test "with the exponent fixed, the offset's interval is narrower" {
   bounds = bounded(exponents: (1.0, 1.0))
-  found = intervals_of(ranked(sample), bounds)
+  found = intervals_of(ranked(sample_counts), bounds)
   expect 1.9 < found.offset.low and found.offset.high < 2.1
-  expect_plain_intervals(sample, bounds)
+  expect_plain_intervals(sample_counts, bounds)
 }
 
 test "an end that's a hair inside a bound lands on it" {
-  high = intervals_of(ranked(sample), bounded(offsets: (2.0, 2.0))).exponent.high + 1e-9
-  expect intervals_of(ranked(sample), bounded((0.0, high), (2.0, 2.0))).exponent.high == high
+  high = intervals_of(ranked(sample_counts), bounded(offsets: (2.0, 2.0))).exponent.high + 1e-9
+  expect intervals_of(ranked(sample_counts), bounded((0.0, high), (2.0, 2.0))).exponent.high == high
 }
 
 // A little inside each end, some pair passes the test. A little outside, none does.
@@ -86,7 +85,7 @@ test "the intervals agree with the plain formula" (counts: SmallCounts, small: S
   expect_plain_intervals(floats(counts).map(count => count * scale), small.bounds())
 }
 
-test "they agree for counts like a text's, with bounds that cut through them" (seed: u32) {
+test "the intervals of a text agree with the plain formula, where bounds cut them" (seed: u32) {
   var rng = random.new(seed)
   counts = curve_counts(5 + rng.below(100), 0.7 + rng.float(), 5.0 * rng.float(), top: 1e5)
     .map(count => (count * (0.99 + 0.02 * rng.float())).round())

@@ -7,13 +7,25 @@ import ./helpers {
   SmallBounds, SmallCount, SmallCounts, floats, pairs_within, plain_log_likelihood, ranked_from,
 }
 import ./helpers { allowed_drop, bounded, curve_counts, height_at_exponent, height_at_offset }
+import ./helpers { sample_counts }
 import ./search
 
-// Exactly 277200 / (rank + 2) ^ 1, out of order.
-const sample = "of 69300\nthe 92400\nand 55440\nto 46200\nin 34650\na 39600\n"
+// The sample's counts, each with a word, out of order.
+const sample_words: List<(Text, F64)> = [
+  ("of", sample_counts[1]),
+  ("the", sample_counts[0]),
+  ("and", sample_counts[2]),
+  ("to", sample_counts[3]),
+  ("in", sample_counts[5]),
+  ("a", sample_counts[4]),
+]
+
+const sample_lines = sample_words.map(((word, count)) => "{word} {count}\n").join("")
+
+fn bare_lines(counts: [F64]) -> Text { counts.map(count => "{count}\n").join("") }
 
 fn with_tool(scene: fn()) {
-  scenarios.run(main, autostart: false, files: [("counts", sample)], scene)
+  scenarios.run(main, autostart: false, files: [("counts", sample_lines)], scene)
 }
 
 fn printed(lines: [Str]) -> CommandResult { CommandResult { stdout: lines.join("\n") + "\n" } }
@@ -26,17 +38,17 @@ test "prints the exponent, the offset and the log-likelihood" with scenarios {
   with_tool(() => {
     expected = printed(["words: 6", "exponent: 1", "offset: 2", "log-likelihood: -585235.7747"])
     expect run_command("counts") == expected
-    expect run_command("", input: sample) == expected
-    expect run_command("-", input: sample) == expected
+    expect run_command("", input: sample_lines) == expected
+    expect run_command("-", input: sample_lines) == expected
 
-    from_uniq = "  69300 b\n  92400 a\n  55440 c\n  46200 d\n  34650 f\n  39600 e\n"
+    from_uniq = sample_words.map(((word, count)) => "  {count} {word}\n").join("")
     expect run_command("--count-first", input: from_uniq) == expected
   })
 }
 
 test "counts too large for a float give the same pair" with scenarios {
   with_tool(() => {
-    expect run_command("", input: sample.replace("\n", "0".repeat(400) + "\n"))
+    expect run_command("", input: sample_lines.replace("\n", "0".repeat(400) + "\n"))
       == printed(["words: 6", "exponent: 1", "offset: 2", "log-likelihood: -5.852357747e405"])
   })
 }
@@ -240,7 +252,7 @@ test "the printed numbers agree with the plain formula" (counts: SmallCounts, sm
   bounds = small.bounds()
   arguments = options_for(bounds)
   with_tool(() => {
-    outcome = run_command(arguments, input: values.map(count => "{count}\n").join(""))
+    outcome = run_command(arguments, input: bare_lines(values))
     expect outcome.exit_code == 0 and outcome.stdout.starts_with("words: {counts.size}\n")
 
     (best, _) = field(outcome.stdout, "log-likelihood: ")
@@ -446,7 +458,7 @@ test "an estimate that only a lower bound hems in gets a warning" with scenarios
   })
 }
 
-test "so does an offset whose whole range fits about equally well" with scenarios {
+test "an offset whose whole range fits about equally well gets a warning" with scenarios {
   input = List.filled_by(900, at => "{(8000.0 / F64(at + 301)).to_fixed(0)}\n").join("")
   with_tool(() => {
     expect run_command("--min-rank 700 --min-exponent 1 --max-exponent 1", input: input)
@@ -462,8 +474,9 @@ test "so does an offset whose whole range fits about equally well" with scenario
   })
 }
 
-test "that warning comes before the table, and stops where the interval does" with scenarios {
-  input = "92400\n69300\n55440\n46200\n39600\n34650\n"
+test "the warning of a pair on a bound precedes the table, and stops where the interval does"
+    with scenarios {
+  input = bare_lines(sample_counts)
   estimate: List<Str> = ["words: 6", "exponent: 1", "offset: 2", "log-likelihood: -585235.7747"]
   with_tool(() => {
     expect run_command("--max-offset 2.36", input: input) == printed(estimate)
@@ -504,7 +517,7 @@ fn height_on_bounds(counts: [F64], bounds: Bounds) -> F64 {
 }
 
 fn expect_warning_if_due(counts: [F64], bounds: Bounds) {
-  input = counts.map(count => "{count}\n").join("")
+  input = bare_lines(counts)
   plain = run_command(options_for(bounds), input: input).stdout
   if plain.contains(no_answer) { return }
 
@@ -540,8 +553,9 @@ fn bounds_near(estimate: F64, interval: Range, edit rng: random.Rng) -> (F64, F6
   (ends[0], ends[1])
 }
 
-test "so has one from counts like a text's, with bounds near its intervals' ends" (seed: u32)
-    with scenarios {
+test "a text's estimate has a warning just if it's due, with bounds near its intervals' ends" (
+  seed: u32,
+) with scenarios {
   var rng = random.new(seed)
   counts = curve_counts(5 + rng.below(100), 0.7 + rng.float(), 5.0 * rng.float(), top: 1e5)
     .map(count => (count * (0.99 + 0.02 * rng.float())).round())
@@ -556,9 +570,8 @@ test "so has one from counts like a text's, with bounds near its intervals' ends
 }
 
 test "--table adds a row for each word" with scenarios {
-  input = "of 69300\nthe 92400\nand 55440\nto 46200\nin 34650\na 39600\n"
   with_tool(() => {
-    expect run_command("--table", input: input) == printed([
+    expect run_command("--table", input: sample_lines) == printed([
       "words: 6",
       "exponent: 1",
       "offset: 2",
@@ -621,7 +634,7 @@ test "the table has just the chosen ranks, even if they split a tie" with scenar
 
 test "the table comes after the intervals and the warnings" with scenarios {
   arguments = "--table --intervals --max-offset 1"
-  input = "92400\n69300\n55440\n46200\n39600\n34650\n"
+  input = bare_lines(sample_counts)
   with_tool(() => {
     expect run_command(arguments, input: input) == printed([
       "words: 6",
@@ -689,7 +702,7 @@ test "a word that has a double quote is quoted, and is ranked as it was given" w
   })
 }
 
-test "it's quoted in a table with no expected counts too" with scenarios {
+test "a word that has a double quote is quoted in a table with no expected counts" with scenarios {
   input = "of 100\nthe 9000\nin 99\n\"a 101\nand 100\n"
   with_tool(() => {
     expect run_command("--table --intervals --min-rank 2", input: input) == printed([
@@ -754,7 +767,7 @@ test "with too few words for an estimate, the table has no expected counts" with
   })
 }
 
-test "nor does it with rivals beyond the upper bounds" with scenarios {
+test "with rivals beyond the upper bounds, the table has no expected counts" with scenarios {
   input = "of 500\nthe 1000\nand 250\nto 125\nin 31\na 62\n"
   with_tool(() => {
     expect run_command("--table --max-offset 2", input: input) == printed([

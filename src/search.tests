@@ -1,7 +1,7 @@
 import random
 import ./helpers { SmallBounds, SmallCounts, bounded, curve_counts, floats, pairs_within }
 import ./helpers { last_passing, plain_best_exponent, plain_log_likelihood, ranked }
-import ./helpers { ranked_from, scaled_log_likelihood }
+import ./helpers { ranked_from, sample_counts, scaled_log_likelihood }
 
 fn best_fit(counts: [F64], bounds: Bounds) -> Fit { walk_ridge(ranked(counts), bounds).best }
 
@@ -129,8 +129,7 @@ test "no point beats the best fit, however near a dip the bounds are" (seed: u32
 }
 
 test "a bound that's near the peak doesn't take its place" {
-  counts = [92400.0, 69300.0, 55440.0, 46200.0, 39600.0, 34650.0]  // 277200 / (rank + 2)
-  expect best_fit(counts, bounded(offsets: (1.999999, 1000.0))).offset.is_near(2.0, 1e-9)
+  expect best_fit(sample_counts, bounded(offsets: (1.999999, 1000.0))).offset.is_near(2.0, 1e-9)
 }
 
 test "a step of the walk that's near the peak doesn't take its place" {
