@@ -1,13 +1,14 @@
-// These tests run the real main on a simulated machine.
+// Runs the real main on a simulated machine. The tests in command/ use these helpers, and have a
+// file for each subject.
 import csv
 import math
 import random
-import server/scenarios { CommandResult, run_command, start_command, write_file }
+import server/scenarios { CommandResult, run_command, write_file }
 import ./helpers {
-  SmallBounds, SmallCount, SmallCounts, floats, pairs_within, plain_log_likelihood, ranked_from,
+  SmallBounds, SmallCount, SmallCounts, allowed_drop, bounded, curve_counts, floats,
+  height_at_exponent, height_at_offset, pairs_within, plain_log_likelihood, ranked_from,
+  sample_counts,
 }
-import ./helpers { allowed_drop, bounded, curve_counts, height_at_exponent, height_at_offset }
-import ./helpers { sample_counts }
 import ./search
 
 // The sample's counts, each with a word, out of order.
@@ -24,15 +25,12 @@ const sample_lines = sample_words.map(((word, count)) => "{word} {count}\n").joi
 
 fn bare_lines(counts: [F64]) -> Text { counts.map(count => "{count}\n").join("") }
 
-fn with_tool(scene: fn()) {
+// The machine has the sample's lines in a file named counts.
+pub fn with_tool(scene: fn()) {
   scenarios.run(main, autostart: false, files: [("counts", sample_lines)], scene)
 }
 
-fn printed(lines: [Str]) -> CommandResult { CommandResult { stdout: lines.join("\n") + "\n" } }
-
-fn refused(exit_code: u8, message: Str) -> CommandResult {
-  CommandResult { exit_code, stderr: "zipf-fit: {message}\n" }
-}
+pub fn printed(lines: [Str]) -> CommandResult { CommandResult { stdout: lines.join("\n") + "\n" } }
 
 test "prints the exponent, the offset and the log-likelihood" with scenarios {
   with_tool(() => {
@@ -191,38 +189,6 @@ test "equal counts, or too few words, get no pair at all" with scenarios {
   })
 }
 
-test "bad counts exit with 1, and a missing file with 2" with scenarios {
-  with_tool(() => {
-    expect run_command("", input: "a 2\na 1") == refused(1, "line 2: this word was listed already")
-    expect run_command("", input: "") == refused(1, "there is no count above 0 to fit")
-    expect run_command("x") == refused(2, "\"x\": no such file or folder")
-  })
-}
-
-test "bounds that make no sense exit with 2" with scenarios {
-  (arguments, message) = each(
-    ("--min-exponent 11", "--min-exponent is above --max-exponent"),
-    ("--min-offset 5 --max-offset 4", "--min-offset is above --max-offset"),
-    ("--min-exponent -1", "has to be 0 or more"),
-    ("--min-offset -1", "has to be more than -1"),
-    ("--max-offset inf", "has to be a number"),
-    ("--max-exponent nan", "has to be a number"),
-  )
-  with_tool(() => {
-    outcome = run_command("counts {arguments}")
-    expect outcome.exit_code == 2 and outcome.stdout == ""
-    expect outcome.stderr.contains(message)
-  })
-}
-
-test "a reader that goes away ends the tool with 141" with scenarios {
-  with_tool(() => {
-    process = start_command("counts")
-    process.close_output()
-    expect process.wait_for_exit(1m) == 141
-  })
-}
-
 fn options_for(bounds: Bounds) -> Text {
   "--min-exponent {bounds.exponent.low} --max-exponent {bounds.exponent.high} "
     + "--min-offset {bounds.offset.low} --max-offset {bounds.offset.high}"
@@ -271,82 +237,6 @@ test "the printed numbers agree with the plain formula" (counts: SmallCounts, sm
 
     // Rounding the pair to six places moves its log-likelihood a little, too.
     expect plain_log_likelihood(values, exponent, offset).is_near(best, last_digit + 1e-3)
-  })
-}
-
-test "only the chosen ranks are fitted, and they keep their numbers" with scenarios {
-  // Ranks 3 to 8 are 2520000 / (rank + 2).
-  input = "in 315000\nthe 2000000\nit 900\nand 504000\nthat 252000\nof 510000\na 360000\nwas 0\n"
-    + "is 280000\nto 420000\n"
-  with_tool(() => {
-    expect run_command("--min-rank 3 --max-rank 8", input: input) == printed([
-      "words: 10",
-      "ranks: 3 to 8",
-      "exponent: 1",
-      "offset: 2",
-      "log-likelihood: -3757422.2037",
-    ])
-  })
-}
-
-test "either rank option adds the ranks to the report, even if it leaves none out" with scenarios {
-  with_tool(() => {
-    expect run_command("counts {each("--min-rank 1", "--max-rank 6")}").stdout
-      == run_command("counts").stdout.replace("words: 6\n", "words: 6\nranks: 1 to 6\n")
-    expect run_command("counts --min-rank 6").stdout
-      .starts_with("words: 6\nranks: 6 to 6\nbest log-likelihood: 0.0000\n")
-  })
-}
-
-test "words outside the chosen ranks don't change the report" (
-  counts: SmallCounts,
-  above: SmallCounts,
-  below: SmallCounts,
-) with scenarios {
-  chosen = counts.map(count => 2000 + 100 * count)
-  arguments = "--intervals --min-rank {above.size + 1} --max-rank {above.size + counts.size}"
-  drawn = below.map(count => Int(count)) + chosen + above.map(count => 202_000 + count)
-  plain = List.filled(above.size, 1_000_000_000_000) + chosen + List.filled(below.size, 0)
-  with_tool(() => {
-    outcome = run_command(arguments, input: drawn.map(count => "{count}\n").join(""))
-    expect outcome.exit_code == 0
-    expect outcome == run_command(arguments, input: plain.map(count => "{count}\n").join(""))
-  })
-}
-
-test "ranks that make no sense exit with 2" with scenarios {
-  arguments = each(
-    "--min-rank 0",
-    "--max-rank 0",
-    "--min-rank -1",
-    "--max-rank 2.5",
-    "--min-rank two",
-    "--max-rank=",
-    "--min-rank 4 --max-rank 3",
-    "--min-rank 9 --max-rank 8",
-    "--min-rank 100000000000000000001 --max-rank 100000000000000000000",
-  )
-  with_tool(() => {
-    outcome = run_command("counts {arguments}")
-    expect outcome.exit_code == 2 and outcome.stdout == "" and outcome.stderr.contains("-rank")
-  })
-}
-
-test "a rank past the last word exits with 1, however large it is" with scenarios {
-  option = each("--min-rank", "--max-rank")
-  rank = each("7", "18446744073709551615", "9".repeat(6000))
-  with_tool(() => {
-    expect run_command("counts {option} {rank}")
-      == refused(1, "a chosen rank is past the last word (words: 6)")
-  })
-}
-
-test "chosen ranks with no counts exit with 1, and so does a bad line outside them" with scenarios {
-  with_tool(() => {
-    expect run_command("--min-rank 2", input: "0\n5\n0\n")
-      == refused(1, "the chosen ranks have no count above 0 to fit")
-    expect run_command("--max-rank 1", input: "a 9\nb 2\nb 1\n")
-      == refused(1, "line 3: this word was listed already")
   })
 }
 
@@ -740,17 +630,6 @@ test "an expected count of a billion or more has ten significant digits" with sc
   })
 }
 
-test "a run that's refused prints no table" with scenarios {
-  with_tool(() => {
-    expect run_command("--table", input: "the 900\nof 400\nthe 200\n")
-      == refused(1, "line 3: this word was listed already")
-    expect run_command("--table", input: "the 1 000\n")
-      == refused(1, "line 1: expected one word and one count")
-    expect run_command("counts --table --max-rank 7")
-      == refused(1, "a chosen rank is past the last word (words: 6)")
-  })
-}
-
 test "with too few words for an estimate, the table has no expected counts" with scenarios {
   with_tool(() => {
     expect run_command("--table", input: "of 10\nthe 30\n") == printed([
@@ -946,27 +825,5 @@ test "two words get neither intervals nor expected counts" with scenarios {
       "1\tthe\t70",
       "2\tof\t30",
     ])
-  })
-}
-
-test "a bare count among words exits with 1, and its line's number counts blank ones"
-    with scenarios {
-  with_tool(() => {
-    expect run_command("", input: "the 900\nof 400\n\n1984\n")
-      == refused(1, "line 4: either every count has a word, or none has")
-  })
-}
-
-test "zeros rank last wherever they're listed, so choosing only them exits with 1" with scenarios {
-  with_tool(() => {
-    expect run_command("--min-rank 3", input: "0\n900\n0\n400\n")
-      == refused(1, "the chosen ranks have no count above 0 to fit")
-  })
-}
-
-test "bounds in the wrong order exit with 2, though the counts are good" with scenarios {
-  with_tool(() => {
-    expect run_command("--min-offset 5 --max-offset 4", input: "900\n400\n225\n144\n")
-      == refused(2, "--min-offset is above --max-offset (see --help)")
   })
 }
