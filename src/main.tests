@@ -6,13 +6,12 @@ import random
 import server/scenarios { CommandResult, run_command, write_file }
 import ./helpers {
   SmallBounds, SmallCount, SmallCounts, allowed_drop, bounded, curve_counts, floats,
-  height_at_exponent, height_at_offset, pairs_within, plain_log_likelihood, ranked_from,
-  sample_counts,
+  height_at_exponent, height_at_offset, ranked_from, sample_counts,
 }
 import ./search
 
 // The sample's counts, each with a word, out of order.
-const sample_words: List<(Text, F64)> = [
+pub const sample_words: List<(Text, F64)> = [
   ("of", sample_counts[1]),
   ("the", sample_counts[0]),
   ("and", sample_counts[2]),
@@ -21,9 +20,9 @@ const sample_words: List<(Text, F64)> = [
   ("a", sample_counts[4]),
 ]
 
-const sample_lines = sample_words.map(((word, count)) => "{word} {count}\n").join("")
+pub const sample_lines = sample_words.map(((word, count)) => "{word} {count}\n").join("")
 
-fn bare_lines(counts: [F64]) -> Text { counts.map(count => "{count}\n").join("") }
+pub fn bare_lines(counts: [F64]) -> Text { counts.map(count => "{count}\n").join("") }
 
 // The machine has the sample's lines in a file named counts.
 pub fn with_tool(scene: fn()) {
@@ -32,212 +31,18 @@ pub fn with_tool(scene: fn()) {
 
 pub fn printed(lines: [Str]) -> CommandResult { CommandResult { stdout: lines.join("\n") + "\n" } }
 
-test "prints the exponent, the offset and the log-likelihood" with scenarios {
-  with_tool(() => {
-    expected = printed(["words: 6", "exponent: 1", "offset: 2", "log-likelihood: -585235.7747"])
-    expect run_command("counts") == expected
-    expect run_command("", input: sample_lines) == expected
-    expect run_command("-", input: sample_lines) == expected
+pub const no_answer = "The exponent and the offset can't be separated, so no pair is the answer."
 
-    from_uniq = sample_words.map(((word, count)) => "  {count} {word}\n").join("")
-    expect run_command("--count-first", input: from_uniq) == expected
-  })
-}
-
-test "counts too large for a float give the same pair" with scenarios {
-  with_tool(() => {
-    expect run_command("", input: sample_lines.replace("\n", "0".repeat(400) + "\n"))
-      == printed(["words: 6", "exponent: 1", "offset: 2", "log-likelihood: -5.852357747e405"])
-  })
-}
-
-test "an offset near -1 is printed with enough places to give its curve" with scenarios {
-  // These are 1.4e15 / (rank - 0.9999986), to the nearest whole number.
-  input = "1000000000000000000000\n1399998040002744\n699999510000343\n466666448888991\n"
-  with_tool(() => {
-    output = run_command("--min-offset -0.99999999", input: input).stdout
-    expect output.starts_with("words: 4\nexponent: 1\noffset: -0.9999986\n")
-  })
-}
-
-test "an estimate on a bound is flagged" with scenarios {
-  with_tool(() => {
-    expect run_command("counts --min-exponent 2 --min-offset -0.5 --max-offset 1") == printed([
-      "words: 6",
-      "exponent: 2 (on its lower bound)",
-      "offset: 1 (on its upper bound)",
-      "log-likelihood: -633417.6316",
-      "",
-      "An estimate is on a bound, so a better fit may lie beyond it.",
-    ])
-  })
-}
-
-test "equal bounds fix a parameter" with scenarios {
-  with_tool(() => {
-    expect run_command("counts --min-offset 2 --max-offset 2") == printed([
-      "words: 6",
-      "exponent: 1",
-      "offset: 2 (fixed by its bounds)",
-      "log-likelihood: -585235.7747",
-    ])
-  })
-}
-
-const no_answer = "The exponent and the offset can't be separated, so no pair is the answer."
-
-test "nearly flat counts get two rival pairs, and no estimate" with scenarios {
-  with_tool(() => {
-    expect run_command("", input: "110\n105\n100\n95\n90\n85\n") == printed([
-      "words: 6",
-      "best log-likelihood: -1045.9345",
-      "",
-      no_answer,
-      "Quite different pairs fit about equally well, such as:",
-      "  exponent 0.136458, offset 0 (on its lower bound), log-likelihood -1046.1159",
-      "  exponent 10 (on its upper bound), offset 1000 (on its upper bound), "
-        + "log-likelihood -1047.3921",
-    ])
-  })
-}
-
-// 100000, 99900, 99800, … 90100
-fn within_a_tenth() -> Text { List.filled_by(100, at => "{100_000 - 100 * at}\n").join("") }
-
-test "an upper bound doesn't hide that the two can't be separated" with scenarios {
-  (arguments, input, words, best) = each(
-    ("", within_a_tenth(), 100, "-43767761.1199"),
-    ("", "64000\n32000\n16000\n8000\n4000\n2000\n1000\n", 7, "-170370.0937"),
-    (
-      "--min-exponent 0.5 --max-exponent 3 --max-offset 10",
-      "1100\n1050\n1000\n950\n900\n850\n",
-      6,
-      "-10459.4972",
-    ),
-    ("--max-offset 2.5", "1848\n1386\n1109\n924\n792\n693\n", 6, "-11705.0768"),
-  )
-  with_tool(() => {
-    expect run_command(arguments, input: input) == printed([
-      "words: {words}",
-      "best log-likelihood: {best}",
-      "",
-      no_answer,
-      "Quite different pairs fit about equally well once the upper bounds are lifted.",
-    ])
-  })
-}
-
-test "counts that separate the two beyond an upper bound get an estimate on it" with scenarios {
-  with_tool(() => {
-    expect run_command("counts --max-offset 1") == printed([
-      "words: 6",
-      "exponent: 0.775613",
-      "offset: 1 (on its upper bound)",
-      "log-likelihood: -585265.5926",
-      "",
-      "An estimate is on a bound, so a better fit may lie beyond it.",
-    ])
-    expect run_command("counts --max-exponent 0.75") == printed([
-      "words: 6",
-      "exponent: 0.75 (on its upper bound)",
-      "offset: 0.914078",
-      "log-likelihood: -585273.9768",
-      "",
-      "An estimate is on a bound, so a better fit may lie beyond it.",
-    ])
-  })
-}
-
-test "fixing one parameter gets an estimate of the other from flat counts" with scenarios {
-  with_tool(() => {
-    expect run_command("--min-offset 1000 --max-offset 1000", input: within_a_tenth()) == printed([
-      "words: 100",
-      "exponent: 1.104191",
-      "offset: 1000 (fixed by its bounds)",
-      "log-likelihood: -43767761.1199",
-    ])
-
-    input = "1100\n1050\n1000\n950\n900\n850\n"
-    expect run_command("--min-exponent 1 --max-exponent 1 --max-offset 10", input: input)
-      == printed([
-        "words: 6",
-        "exponent: 1 (fixed by its bounds)",
-        "offset: 10 (on its upper bound)",
-        "log-likelihood: -10464.4111",
-        "",
-        "An estimate is on a bound, so a better fit may lie beyond it.",
-      ])
-  })
-}
-
-test "equal counts, or too few words, get no pair at all" with scenarios {
-  with_tool(() => {
-    expect run_command("", input: "50\n50\n50\n50\n") == printed([
-      "words: 4",
-      "best log-likelihood: -277.2589",  // 200 * ln(1/4)
-      "",
-      no_answer,
-      "The counts are so even that exponent 0 fits about as well as any curve, at any offset.",
-    ])
-    expect run_command("", input: "the 7\n") == printed([
-      "words: 1",
-      "best log-likelihood: 0.0000",
-      "",
-      no_answer,
-      "There are too few words. A fit needs one more than it has free parameters.",
-    ])
-  })
-}
-
-fn options_for(bounds: Bounds) -> Text {
+pub fn options_for(bounds: Bounds) -> Text {
   "--min-exponent {bounds.exponent.low} --max-exponent {bounds.exponent.high} "
     + "--min-offset {bounds.offset.low} --max-offset {bounds.offset.high}"
 }
 
 // Returns the number after a label, and the rest of its line.
-fn field(output: Str, label: Str) -> (F64, Text)? {
+pub fn field(output: Str, label: Str) -> (F64, Text)? {
   line = try output.lines().first_where(line => line.starts_with(label))
   (number, flag) = line.trim_prefix(label).cut(' ')
   (try number.to_float(), flag else "")
-}
-
-fn expect_flagged(value: F64, flag: Str, range: Range) {
-  expect range.low <= value <= range.high
-  expect flag == match (value == range.low, value == range.high) {
-    (true, true) => "(fixed by its bounds)"
-    (true, false) => "(on its lower bound)"
-    (false, true) => "(on its upper bound)"
-    (false, false) => ""
-  }
-}
-
-test "the printed numbers agree with the plain formula" (counts: SmallCounts, small: SmallBounds)
-    with scenarios {
-  // With a thousand times the text, many more of these get an estimate.
-  values = floats(counts).map(count => count * 1000.0)
-  bounds = small.bounds()
-  arguments = options_for(bounds)
-  with_tool(() => {
-    outcome = run_command(arguments, input: bare_lines(values))
-    expect outcome.exit_code == 0 and outcome.stdout.starts_with("words: {counts.size}\n")
-
-    (best, _) = field(outcome.stdout, "log-likelihood: ")
-      else field(outcome.stdout, "best log-likelihood: ")
-      else panic("every report has a log-likelihood")
-    last_digit = 1e-4 + best.abs() * 1e-9
-    expect pairs_within(bounds)
-      .all(((s, q)) => plain_log_likelihood(values, s, q) <= best + last_digit)
-
-    if outcome.stdout.contains(no_answer) { return }
-    (exponent, exponent_flag) = field(outcome.stdout, "exponent: ") else panic("no exponent")
-    (offset, offset_flag) = field(outcome.stdout, "offset: ") else panic("no offset")
-    expect_flagged(exponent, exponent_flag, bounds.exponent)
-    expect_flagged(offset, offset_flag, bounds.offset)
-    expect outcome.stdout.contains("is on a bound") == outcome.stdout.contains("(on its ")
-
-    // Rounding the pair to six places moves its log-likelihood a little, too.
-    expect plain_log_likelihood(values, exponent, offset).is_near(best, last_digit + 1e-3)
-  })
 }
 
 const too_narrow = "An interval reaches a bound, so it may be too narrow."
@@ -778,36 +583,6 @@ test "a file's byte-order mark, CR LF, blank lines and padding don't reach the t
       "4\tet\t14500\t14449.95",
       "5\t1984\t9900\t9931.70",
       "6\tLe\t7300\t7219.84",
-    ])
-  })
-}
-
-test "bare counts too large for a float are ranked and fitted" with scenarios {
-  input = [225, 900, 100, 400, 144].map(count => "{count}{"0".repeat(400)}\n").join("")
-  with_tool(() => {
-    expect run_command("", input: input)
-      == printed(["words: 5", "exponent: 2", "offset: 1", "log-likelihood: -2.315348359e403"])
-  })
-}
-
-test "a negative offset is only found if the lower bound allows it" with scenarios {
-  input = "346500\n115500\n69300\n49500\n38500\n31500\n"  // 173250 / (rank - 0.5)
-  with_tool(() => {
-    expect run_command("--intervals --min-offset -0.9", input: input) == printed([
-      "words: 6",
-      "exponent: 1",
-      "offset: -0.5",
-      "log-likelihood: -905085.1339",
-      "exponent interval: 0.987242 to 1.012955",
-      "offset interval: -0.514045 to -0.485617",
-    ])
-    expect run_command("", input: input) == printed([
-      "words: 6",
-      "exponent: 1.397299",
-      "offset: 0 (on its lower bound)",
-      "log-likelihood: -906313.3097",
-      "",
-      "An estimate is on a bound, so a better fit may lie beyond it.",
     ])
   })
 }
