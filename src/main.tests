@@ -2,12 +2,8 @@
 // file for each subject.
 import csv
 import math
-import random
 import server/scenarios { CommandResult, run_command, write_file }
-import ./helpers {
-  SmallBounds, SmallCount, SmallCounts, allowed_drop, bounded, curve_counts, floats,
-  height_at_exponent, height_at_offset, ranked_from, sample_counts,
-}
+import ./helpers { SmallBounds, SmallCount, SmallCounts, ranked_from, sample_counts }
 import ./search
 
 // The sample's counts, each with a word, out of order.
@@ -33,6 +29,8 @@ pub fn printed(lines: [Str]) -> CommandResult { CommandResult { stdout: lines.jo
 
 pub const no_answer = "The exponent and the offset can't be separated, so no pair is the answer."
 
+pub const too_narrow = "An interval reaches a bound, so it may be too narrow."
+
 pub fn options_for(bounds: Bounds) -> Text {
   "--min-exponent {bounds.exponent.low} --max-exponent {bounds.exponent.high} "
     + "--min-offset {bounds.offset.low} --max-offset {bounds.offset.high}"
@@ -43,225 +41,6 @@ pub fn field(output: Str, label: Str) -> (F64, Text)? {
   line = try output.lines().first_where(line => line.starts_with(label))
   (number, flag) = line.trim_prefix(label).cut(' ')
   (try number.to_float(), flag else "")
-}
-
-const too_narrow = "An interval reaches a bound, so it may be too narrow."
-
-test "--intervals adds a line for each parameter" with scenarios {
-  with_tool(() => {
-    expect run_command("counts --intervals") == printed([
-      "words: 6",
-      "exponent: 1",
-      "offset: 2",
-      "log-likelihood: -585235.7747",
-      "exponent interval: 0.93174 to 1.078231",
-      "offset interval: 1.693471 to 2.355873",
-    ])
-  })
-}
-
-test "an interval that reaches a bound is flagged, and its warning comes last" with scenarios {
-  with_tool(() => {
-    expect run_command("counts --intervals --max-offset 2.1") == printed([
-      "words: 6",
-      "exponent: 1",
-      "offset: 2",
-      "log-likelihood: -585235.7747",
-      "exponent interval: 0.93174 to 1.031519",
-      "offset interval: 1.693471 to 2.1 (on its upper bound)",
-      "",
-      too_narrow,
-    ])
-    expect run_command("counts --intervals --max-offset 1") == printed([
-      "words: 6",
-      "exponent: 0.775613",
-      "offset: 1 (on its upper bound)",
-      "log-likelihood: -585265.5926",
-      "exponent interval: 0.767419 to 0.783232",
-      "offset interval: 0.975866 to 1 (on its upper bound)",
-      "",
-      "An estimate is on a bound, so a better fit may lie beyond it.",
-      too_narrow,
-    ])
-
-    output = run_command("counts --intervals --min-exponent 0.95").stdout
-    expect output.contains("exponent interval: 0.95 (on its lower bound) to 1.078231\n")
-    expect output.ends_with(" to 2.355873\n\n{too_narrow}\n")
-  })
-}
-
-test "a fixed parameter has no interval" with scenarios {
-  with_tool(() => {
-    arguments = "--intervals --max-rank 4 --min-offset 0 --max-offset 0"
-    expect run_command(arguments, input: "150\n600\n150\n300\n7\n200\n") == printed([
-      "words: 6",
-      "ranks: 1 to 4",
-      "exponent: 1",
-      "offset: 0 (fixed by its bounds)",
-      "log-likelihood: -1553.0722",
-      "exponent interval: 0.895644 to 1.105039",
-    ])
-
-    both = "counts --min-offset 2 --max-offset 2 --min-exponent 1 --max-exponent 1"
-    expect run_command("{both} --intervals") == run_command(both)
-  })
-}
-
-test "the intervals are for the chosen ranks" with scenarios {
-  input = "90000 80000 70000 60000 50000 40000 30000 25000 20000 15000 6633 5778 5078 4498 4012 "
-    + "3601 3250 2948 2686 2457 2257 2080 1923 1783 1658 1546 1444 1353 1270 1194"
-  with_tool(() => {
-    expect run_command("--intervals --min-rank 11", input: input.replace(" ", "\n")) == printed([
-      "words: 30",
-      "ranks: 11 to 30",
-      "exponent: 1.998336",
-      "offset: 2.983314",
-      "log-likelihood: -164336.6718",
-      "exponent interval: 1.752827 to 2.321207",
-      "offset interval: 0.527072 to 6.266189",
-    ])
-  })
-}
-
-test "a report with no estimate has no intervals" with scenarios {
-  with_tool(() => {
-    expect run_command("--intervals --min-rank 2", input: "100\n9000\n99\n101\n100\n") == printed([
-      "words: 5",
-      "ranks: 2 to 5",
-      "best log-likelihood: -554.5087",
-      "",
-      no_answer,
-      "The counts are so even that exponent 0 fits about as well as any curve, at any offset.",
-    ])
-  })
-}
-
-const hemmed_in =
-  "A pair on a bound fits about equally well, so the bounds may hide quite different pairs."
-
-test "an estimate that only a lower bound hems in gets a warning" with scenarios {
-  with_tool(() => {
-    expect run_command("--min-exponent 0.8", input: "3696\n2772\n2218\n1848\n1584\n1386\n")
-      == printed([
-        "words: 6",
-        "exponent: 1.000713",
-        "offset: 2.003337",
-        "log-likelihood: -23410.1536",
-        "",
-        hemmed_in,
-      ])
-  })
-}
-
-test "an offset whose whole range fits about equally well gets a warning" with scenarios {
-  input = List.filled_by(900, at => "{(8000.0 / F64(at + 301)).to_fixed(0)}\n").join("")
-  with_tool(() => {
-    expect run_command("--min-rank 700 --min-exponent 1 --max-exponent 1", input: input)
-      == printed([
-        "words: 900",
-        "ranks: 700 to 900",
-        "exponent: 1 (fixed by its bounds)",
-        "offset: 288.599312",
-        "log-likelihood: -7815.0028",
-        "",
-        hemmed_in,
-      ])
-  })
-}
-
-test "the warning of a pair on a bound precedes the table, and stops where the interval does"
-    with scenarios {
-  input = bare_lines(sample_counts)
-  estimate: List<Str> = ["words: 6", "exponent: 1", "offset: 2", "log-likelihood: -585235.7747"]
-  with_tool(() => {
-    expect run_command("--max-offset 2.36", input: input) == printed(estimate)
-    expect run_command("--table --max-offset 2.35", input: input) == printed(
-      estimate + [
-        "",
-        hemmed_in,
-        "",
-        "rank\tobserved\texpected",
-        "1\t92400\t92400.00",
-        "2\t69300\t69300.00",
-        "3\t55440\t55440.00",
-        "4\t46200\t46200.00",
-        "5\t39600\t39600.00",
-        "6\t34650\t34650.00",
-      ]
-    )
-  })
-}
-
-// By the plain formula, the best log-likelihood of any pair that has a free parameter on a bound.
-fn height_on_bounds(counts: [F64], bounds: Bounds) -> F64 {
-  (exponents, offsets) = (bounds.exponent, bounds.offset)
-  var height = -F64.infinity()
-  if not exponents.is_fixed() {
-    for at in [exponents.low, exponents.high] {
-      height = max(height, height_at_exponent(counts, offsets, at))
-    }
-  }
-
-  if not offsets.is_fixed() {
-    for at in [offsets.low, offsets.high] {
-      height = max(height, height_at_offset(counts, bounds, at))
-    }
-  }
-
-  height
-}
-
-fn expect_warning_if_due(counts: [F64], bounds: Bounds) {
-  input = bare_lines(counts)
-  plain = run_command(options_for(bounds), input: input).stdout
-  if plain.contains(no_answer) { return }
-
-  (best, _) = field(plain, "log-likelihood: ") else panic("no log-likelihood")
-  drop = best - height_on_bounds(counts, bounds)
-  full = run_command("{options_for(bounds)} --intervals", input: input).stdout
-
-  // The printed log-likelihood is rounded, so it can't settle a tie.
-  if not drop.is_near(allowed_drop, 1e-3) {
-    for output in [plain, full] { expect output.contains(" a bound") == (drop < allowed_drop) }
-  }
-
-  expect plain.ends_with("\n\n{hemmed_in}\n") == full.ends_with("\n\n{too_narrow}\n")
-  expect not full.contains(hemmed_in)
-}
-
-test "an estimate has a warning just if a pair on a bound fits about equally well" (
-  counts: SmallCounts,
-  small: SmallBounds,
-) with scenarios {
-  scale = each(1.0, 30.0)
-  with_tool(() => expect_warning_if_due(floats(counts).map(count => count * scale), small.bounds()))
-}
-
-// Fixes a parameter, or puts each of its bounds either near that end of its interval or well clear.
-fn bounds_near(estimate: F64, interval: Range, edit rng: random.Rng) -> (F64, F64) {
-  if rng.below(5) == 0 { return (estimate, estimate) }
-  ends = [interval.low, interval.high].map(end => {
-    reach = if rng.below(2) == 0 { 0.7 + 0.6 * rng.float() } else { 3.0 }
-    max(0.0, estimate + (end - estimate) * reach)
-  })
-
-  (ends[0], ends[1])
-}
-
-test "a text's estimate has a warning just if it's due, with bounds near its intervals' ends" (
-  seed: u32,
-) with scenarios {
-  var rng = random.new(seed)
-  counts = curve_counts(5 + rng.below(100), 0.7 + rng.float(), 5.0 * rng.float(), top: 1e5)
-    .map(count => (count * (0.99 + 0.02 * rng.float())).round())
-  ranking = ranked_from(1, counts)
-  best = search.walk_ridge(ranking, bounded()).best
-  wide = intervals.find(ranking, bounded(), best)
-  bounds = bounded(
-    bounds_near(best.exponent, wide.exponent, edit rng),
-    bounds_near(best.offset, wide.offset, edit rng),
-  )
-  with_tool(() => expect_warning_if_due(counts, bounds))
 }
 
 test "--table adds a row for each word" with scenarios {
