@@ -1,5 +1,5 @@
 import math
-import ./helpers { SmallCounts, floats, ranked_from }
+import ./samples { SmallCounts, floats, ranked_from }
 
 fn pair(exponent: F64, offset: F64) -> Fit { Fit { exponent, offset, cost: 0.0 } }
 

@@ -1,8 +1,13 @@
 import math
 import random
-import ./helpers { SmallBounds, SmallCounts, bounded, curve_counts, floats, pairs_within }
-import ./helpers { plain_best_exponent, plain_log_likelihood, ranked, scaled_log_likelihood }
-import ./helpers { Runs, counts_in_runs, last_passing, outline, ranked_from, up_to_a_billion }
+import ./model {
+  are_quite_different, last_passing, outline, pairs_within, plain_best_exponent,
+  plain_log_likelihood, scaled_log_likelihood, up_to_a_billion,
+}
+import ./samples {
+  Runs, SmallBounds, SmallCounts, bounded, counts_in_runs, curve_counts, floats, ranked,
+  ranked_from,
+}
 
 fn verdict(counts: [F64], bounds: Bounds = bounded()) -> Verdict { judge(ranked(counts), bounds) }
 
@@ -156,12 +161,6 @@ test "rivals in the exponent are found between the ridge's peak and its ends" {
   )
   :inseparable(best_cost, :rivals(a, b)) = verdict(counts) else panic("there should be rivals")
   expect_true_rivals(counts, best_cost, a, b)
-}
-
-// The README's rule, for pairs of (exponent, offset).
-fn are_quite_different(lower: (F64, F64), higher: (F64, F64)) -> Bool {
-  (higher.0 >= 2.0 * lower.0 and higher.0 >= lower.0 + 0.25)
-    or 1.0 + higher.1 >= 4.0 * (1.0 + lower.1)
 }
 
 fn expect_no_rivals_among(pairs: [(F64, F64)]) {

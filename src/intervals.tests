@@ -1,10 +1,12 @@
 import random
 import ./flatness
-import ./helpers { SmallBounds, SmallCounts, bounded, curve_counts, floats, last_passing }
-import ./helpers {
-  allowed_drop, height_at_exponent, height_at_offset, offsets_across, sample_counts,
+import ./model {
+  allowed_drop, height_at_exponent, height_at_offset, last_passing, offsets_across, pairs_within,
+  plain_best_exponent, scaled_log_likelihood,
 }
-import ./helpers { pairs_within, plain_best_exponent, ranked, ranked_from, scaled_log_likelihood }
+import ./samples {
+  SmallBounds, SmallCounts, bounded, curve_counts, floats, ranked, ranked_from, sample_counts,
+}
 
 fn intervals_of(ranking: Ranking, bounds: Bounds = bounded()) -> Intervals {
   :separated(best) = flatness.judge(ranking, bounds) else panic("there should be an estimate")

@@ -1,4 +1,5 @@
-import ./helpers { SmallCounts, floats, plain_log_likelihood, ranked, ranked_from }
+import ./model { plain_log_likelihood }
+import ./samples { SmallCounts, floats, ranked, ranked_from }
 
 test "the cost matches the plain formula" (counts: SmallCounts, steepness: u8, shift: u8) {
   exponent = F64(steepness) / 20.0

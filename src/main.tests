@@ -1,7 +1,7 @@
 // Helpers that run the real main on a simulated machine. The tests that use them are in command/,
 // which has a file for each subject.
 import server/scenarios { CommandResult }
-import ./helpers { sample_counts }
+import ./samples { sample_counts }
 
 // The sample's counts, each with a word, out of order.
 pub const sample_words: List<(Text, F64)> = [

@@ -1,8 +1,8 @@
 import ./counts { Ranking }
 import ./flatness
-import ./helpers { bounded }
 import ./intervals
 import ./logs
+import ./samples { bounded }
 
 const range = Range { low: -0.12345678, high: 2.0 }
 

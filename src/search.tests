@@ -1,7 +1,10 @@
 import random
-import ./helpers { SmallBounds, SmallCounts, bounded, curve_counts, floats, pairs_within }
-import ./helpers { last_passing, plain_best_exponent, plain_log_likelihood, ranked }
-import ./helpers { ranked_from, sample_counts, scaled_log_likelihood }
+import ./model {
+  last_passing, pairs_within, plain_best_exponent, plain_log_likelihood, scaled_log_likelihood,
+}
+import ./samples {
+  SmallBounds, SmallCounts, bounded, curve_counts, floats, ranked, ranked_from, sample_counts,
+}
 
 fn best_fit(counts: [F64], bounds: Bounds) -> Fit { walk_ridge(ranked(counts), bounds).best }
 

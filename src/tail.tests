@@ -1,6 +1,6 @@
 import ./counts { Ranking }
-import ./helpers { Runs, counts_in_runs, curve_counts, ranked }
 import ./likelihood { Family }
+import ./samples { Runs, counts_in_runs, curve_counts, ranked }
 
 // A cost adds up logarithms as large as these, and so can't be more exact than their last digits.
 fn rounding(ranking: Ranking, offset: F64, cost: F64) -> F64 {

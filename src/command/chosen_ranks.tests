@@ -1,7 +1,7 @@
 // Fitting just some of the ranks, with --min-rank and --max-rank.
 import server/scenarios { run_command }
-import ../helpers { SmallCounts }
 import ../main { printed, with_tool }
+import ../samples { SmallCounts }
 
 test "only the chosen ranks are fitted, and they keep their numbers" with scenarios {
   // Ranks 3 to 8 are 2520000 / (rank + 2).

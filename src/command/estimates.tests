@@ -1,10 +1,11 @@
 // Reports that give an estimate: its numbers, and its flags.
 import server/scenarios { run_command }
 import ../bounds { Range }
-import ../helpers { SmallBounds, SmallCounts, floats, pairs_within, plain_log_likelihood }
 import ../main {
   bare_lines, field, no_answer, options_for, printed, sample_lines, sample_words, with_tool,
 }
+import ../model { pairs_within, plain_log_likelihood }
+import ../samples { SmallBounds, SmallCounts, floats }
 
 test "prints the exponent, the offset and the log-likelihood" with scenarios {
   with_tool(() => {

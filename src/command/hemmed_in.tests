@@ -2,12 +2,12 @@
 import random
 import server/scenarios { run_command }
 import ../bounds { Bounds, Range }
-import ../helpers {
-  SmallBounds, SmallCounts, allowed_drop, bounded, curve_counts, floats, height_at_exponent,
-  height_at_offset, ranked_from, sample_counts,
-}
 import ../intervals
 import ../main { bare_lines, field, no_answer, options_for, printed, too_narrow, with_tool }
+import ../model { allowed_drop, height_on_bounds }
+import ../samples {
+  SmallBounds, SmallCounts, bounded, curve_counts, floats, ranked_from, sample_counts,
+}
 import ../search
 
 const hemmed_in =
@@ -64,25 +64,6 @@ test "the warning of a pair on a bound precedes the table, and stops where the i
       ]
     )
   })
-}
-
-// By the plain formula, the best log-likelihood of any pair that has a free parameter on a bound.
-fn height_on_bounds(counts: [F64], bounds: Bounds) -> F64 {
-  (exponents, offsets) = (bounds.exponent, bounds.offset)
-  var height = -F64.infinity()
-  if not exponents.is_fixed() {
-    for at in [exponents.low, exponents.high] {
-      height = max(height, height_at_exponent(counts, offsets, at))
-    }
-  }
-
-  if not offsets.is_fixed() {
-    for at in [offsets.low, offsets.high] {
-      height = max(height, height_at_offset(counts, bounds, at))
-    }
-  }
-
-  height
 }
 
 fn expect_warning_if_due(counts: [F64], bounds: Bounds) {

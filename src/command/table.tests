@@ -1,8 +1,8 @@
 // The rows and columns that --table adds, and its expected counts.
 import math
 import server/scenarios { run_command }
-import ../helpers { SmallBounds, SmallCounts, ranked_from, sample_counts }
 import ../main { bare_lines, field, no_answer, options_for, printed, sample_lines, with_tool }
+import ../samples { SmallBounds, SmallCounts, ranked_from, sample_counts }
 import ../search
 
 test "--table adds a row for each word" with scenarios {

@@ -1,8 +1,8 @@
 // The table's words and observed counts: their order, and how they're written.
 import csv
 import server/scenarios { run_command, write_file }
-import ../helpers { SmallCount }
 import ../main { no_answer, printed, with_tool }
+import ../samples { SmallCount }
 
 test "equal counts are in byte order, and a count of 0 has its row" with scenarios {
   arguments =

@@ -1,68 +1,7 @@
-// Test data, and a plain model of the spec that shares no code with the program.
+// A plain model of the spec, for tests to compare the program with. It shares none of the program's
+// arithmetic, so that one slip can't change both.
 import math { pi }
 import ./bounds { Bounds, Range }
-import ./counts { Ranking }
-
-// Exactly 277200 / (rank + 2), so the best pair is the exponent 1 and the offset 2.
-pub const sample_counts: List<F64> = [92400.0, 69300.0, 55440.0, 46200.0, 39600.0, 34650.0]
-
-pub type SmallCount = Int where 0 <= it <= 2000
-pub type SmallCounts = List<SmallCount> where 1 <= it.size <= 12 and it.any(count => count > 0)
-
-// Counts for a test to generate, in runs of equal ones, so that there can be thousands.
-pub type Runs = List<(u8, SmallCount)> where it.size <= 12
-
-pub fn counts_in_runs(runs: [(u8, SmallCount)]) -> List<F64> {
-  runs.flat_map(((size, count)) => List.filled(Int(size), F64(count))) + [1.0]
-}
-
-pub fn floats(counts: [SmallCount]) -> List<F64> { counts.map(count => F64(count)) }
-
-pub fn ranked(counts: [F64]) -> Ranking { Ranking(counts.map(count => count.ln())) }
-
-// Gives the counts the ranks from `first` on, by putting other words before and after them.
-pub fn ranked_from(first: Int, counts: [F64]) -> Ranking {
-  ranked(List.filled(first - 1, F64.max_value()) + counts + [0.0])
-    .between(first, first + counts.size - 1)
-}
-
-pub fn bounded(exponents: (F64, F64) = (0.0, 10.0), offsets: (F64, F64) = (0.0, 1000.0)) -> Bounds {
-  Bounds {
-    exponent: Range { low: exponents.0, high: exponents.1 },
-    offset: Range { low: offsets.0, high: offsets.1 },
-  }
-}
-
-// Bounds for a test to generate, which are modest enough for the plain formula.
-pub data SmallBounds { exponent: u8, exponent_width: u8, offset: u8, offset_width: u8 }
-
-pub fn SmallBounds.bounds(self) -> Bounds {
-  exponent = F64(@exponent) / 100.0
-  offset = F64(@offset) / 16.0 - 0.9375
-  bounded((exponent, exponent + F64(@exponent_width) / 8.0), (offset, offset + F64(@offset_width)))
-}
-
-// The same lower bounds, with each upper bound raised to at least a billion.
-pub fn up_to_a_billion(bounds: Bounds) -> Bounds {
-  bounded(
-    (bounds.exponent.low, max(bounds.exponent.high, 1e9)),
-    (bounds.offset.low, max(bounds.offset.high, 1e9)),
-  )
-}
-
-// Returns (exponent, offset) pairs that cover the bounds, with more of them at low values.
-pub fn pairs_within(bounds: Bounds) -> List<(F64, F64)> {
-  spread(bounds.exponent).flat_map(exponent => spread(bounds.offset).map(at => (exponent, at)))
-}
-
-fn spread(range: Range) -> List<F64> {
-  List.filled_by(31, at => range.low + (range.high - range.low) * (F64(at) / 30.0).powi(3))
-}
-
-// Counts that follow a curve exactly, starting from `top`. They aren't rounded.
-pub fn curve_counts(words: Size, exponent: F64, offset: F64, top: F64) -> List<F64> {
-  List.filled_by(words, at => top * ((1.0 + offset) / (F64(at + 1) + offset)).pow(exponent))
-}
 
 // The spec's formula, word for word. It overflows unless the numbers are modest.
 pub fn plain_log_likelihood(counts: [F64], exponent: F64, offset: F64, first_rank: Int = 1) -> F64 {
@@ -88,6 +27,36 @@ pub fn scaled_log_likelihood(counts: [F64], exponent: F64, offset: F64) -> F64 {
   log_likelihood
 }
 
+pub const allowed_drop = 1.920729410347062
+
+// The README's rule, for pairs of (exponent, offset).
+pub fn are_quite_different(lower: (F64, F64), higher: (F64, F64)) -> Bool {
+  (higher.0 >= 2.0 * lower.0 and higher.0 >= lower.0 + 0.25)
+    or 1.0 + higher.1 >= 4.0 * (1.0 + lower.1)
+}
+
+// Keeps the lower bounds, and raises each upper bound to at least a billion.
+pub fn up_to_a_billion(bounds: Bounds) -> Bounds {
+  Bounds {
+    exponent: Range { low: bounds.exponent.low, high: max(bounds.exponent.high, 1e9) },
+    offset: Range { low: bounds.offset.low, high: max(bounds.offset.high, 1e9) },
+  }
+}
+
+// Returns (exponent, offset) pairs that cover the bounds, with more of them at low values.
+pub fn pairs_within(bounds: Bounds) -> List<(F64, F64)> {
+  spread(bounds.exponent).flat_map(exponent => spread(bounds.offset).map(at => (exponent, at)))
+}
+
+fn spread(range: Range) -> List<F64> {
+  List.filled_by(31, at => range.low + (range.high - range.low) * (F64(at) / 30.0).powi(3))
+}
+
+pub fn offsets_across(range: Range, steps: Size) -> List<F64> {
+  growth = (1.0 + range.high) / (1.0 + range.low)
+  List.filled_by(steps + 1, at => (1.0 + range.low) * growth.pow(F64(at) / F64(steps)) - 1.0)
+}
+
 // Returns the most likely exponent at one offset, by ternary search in ln(1 + exponent).
 pub fn plain_best_exponent(counts: [F64], exponents: Range, offset: F64) -> F64 {
   var low = exponents.low.log1p(), high = exponents.high.log1p()
@@ -101,8 +70,6 @@ pub fn plain_best_exponent(counts: [F64], exponents: Range, offset: F64) -> F64 
   low.expm1()
 }
 
-pub const allowed_drop = 1.920729410347062
-
 // The plain model's best log-likelihood at one offset. Its search never quite reaches a bound.
 pub fn height_at_offset(counts: [F64], bounds: Bounds, offset: F64) -> F64 {
   exponents = bounds.exponent
@@ -110,11 +77,6 @@ pub fn height_at_offset(counts: [F64], bounds: Bounds, offset: F64) -> F64 {
       .map(exponent => scaled_log_likelihood(counts, exponent, offset))
       .max()
     else panic("three were tried")
-}
-
-pub fn offsets_across(range: Range, steps: Size) -> List<F64> {
-  growth = (1.0 + range.high) / (1.0 + range.low)
-  List.filled_by(steps + 1, at => (1.0 + range.low) * growth.pow(F64(at) / F64(steps)) - 1.0)
 }
 
 // The same at one exponent. It tries offsets across a range, and then closer around the best.
@@ -126,6 +88,25 @@ pub fn height_at_exponent(counts: [F64], offsets: Range, exponent: F64) -> F64 {
     at = heights.find_max_by(value => value) else panic("some were tried")
     height = max(height, heights[at])
     range = Range { low: tried[max(at - 1, 0)], high: tried[min(at + 1, 100)] }
+  }
+
+  height
+}
+
+// The same among the pairs that have a free parameter on a bound.
+pub fn height_on_bounds(counts: [F64], bounds: Bounds) -> F64 {
+  (exponents, offsets) = (bounds.exponent, bounds.offset)
+  var height = -F64.infinity()
+  if not exponents.is_fixed() {
+    for at in [exponents.low, exponents.high] {
+      height = max(height, height_at_exponent(counts, offsets, at))
+    }
+  }
+
+  if not offsets.is_fixed() {
+    for at in [offsets.low, offsets.high] {
+      height = max(height, height_at_offset(counts, bounds, at))
+    }
   }
 
   height

@@ -1,0 +1,47 @@
+// Counts and bounds for tests, both fixed and drawn.
+import ./bounds { Bounds, Range }
+import ./counts { Ranking }
+
+// Exactly 277200 / (rank + 2), so the best pair is the exponent 1 and the offset 2.
+pub const sample_counts: List<F64> = [92400.0, 69300.0, 55440.0, 46200.0, 39600.0, 34650.0]
+
+pub type SmallCount = Int where 0 <= it <= 2000
+pub type SmallCounts = List<SmallCount> where 1 <= it.size <= 12 and it.any(count => count > 0)
+
+// Counts for a test to generate, in runs of equal ones, so that there can be thousands.
+pub type Runs = List<(u8, SmallCount)> where it.size <= 12
+
+pub fn counts_in_runs(runs: [(u8, SmallCount)]) -> List<F64> {
+  runs.flat_map(((size, count)) => List.filled(Int(size), F64(count))) + [1.0]
+}
+
+pub fn floats(counts: [SmallCount]) -> List<F64> { counts.map(count => F64(count)) }
+
+pub fn ranked(counts: [F64]) -> Ranking { Ranking(counts.map(count => count.ln())) }
+
+// Gives the counts the ranks from `first` on, by putting other words before and after them.
+pub fn ranked_from(first: Int, counts: [F64]) -> Ranking {
+  ranked(List.filled(first - 1, F64.max_value()) + counts + [0.0])
+    .between(first, first + counts.size - 1)
+}
+
+pub fn bounded(exponents: (F64, F64) = (0.0, 10.0), offsets: (F64, F64) = (0.0, 1000.0)) -> Bounds {
+  Bounds {
+    exponent: Range { low: exponents.0, high: exponents.1 },
+    offset: Range { low: offsets.0, high: offsets.1 },
+  }
+}
+
+// Bounds for a test to generate, which are modest enough for the plain formula.
+pub data SmallBounds { exponent: u8, exponent_width: u8, offset: u8, offset_width: u8 }
+
+pub fn SmallBounds.bounds(self) -> Bounds {
+  exponent = F64(@exponent) / 100.0
+  offset = F64(@offset) / 16.0 - 0.9375
+  bounded((exponent, exponent + F64(@exponent_width) / 8.0), (offset, offset + F64(@offset_width)))
+}
+
+// Counts that follow a curve exactly, starting from `top`. They aren't rounded.
+pub fn curve_counts(words: Size, exponent: F64, offset: F64, top: F64) -> List<F64> {
+  List.filled_by(words, at => top * ((1.0 + offset) / (F64(at + 1) + offset)).pow(exponent))
+}
