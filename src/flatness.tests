@@ -1,12 +1,13 @@
 import math
 import random
 import ./model {
-  are_quite_different, last_passing, outline, pairs_within, plain_best_exponent,
-  plain_log_likelihood, scaled_log_likelihood, up_to_a_billion,
+  are_quite_different, last_passing, offsets_across, outline, pairs_within, plain_best_exponent,
+  plain_log_likelihood, scaled_log_likelihood, surely_allowed_drop, surely_rejected_drop,
+  up_to_a_billion,
 }
 import ./samples {
   Runs, SmallBounds, SmallCounts, bounded, counts_in_runs, curve_counts, floats, ranked,
-  ranked_from,
+  ranked_from, stepped, times,
 }
 
 fn verdict(counts: [F64], bounds: Bounds = bounded()) -> Verdict { judge(ranked(counts), bounds) }
@@ -84,7 +85,7 @@ test "the verdict agrees with the plain formula" (counts: SmallCounts, small: Sm
   bounds = small.bounds()
   match verdict(values, bounds) {
     :separated(best) => {
-      limit = plain_log_likelihood(values, best.exponent, best.offset) - 1.9207
+      limit = plain_log_likelihood(values, best.exponent, best.offset) - surely_allowed_drop
       expect_no_rivals_among(
         pairs_within(bounds).filter(((s, q)) => plain_log_likelihood(values, s, q) >= limit)
       )
@@ -106,7 +107,7 @@ test "the verdict agrees with the plain formula" (counts: SmallCounts, small: Sm
     :inseparable(_, :even_counts) => {
       level = plain_log_likelihood(values, 0.0, 0.0)
       expect pairs_within(bounds)
-        .all(((s, q)) => plain_log_likelihood(values, s, q) <= level + 1.9208)
+        .all(((s, q)) => plain_log_likelihood(values, s, q) <= level + surely_rejected_drop)
     }
   }
 }
@@ -140,17 +141,15 @@ test "an estimate's counts have no good pairs far apart" (counts: SmallCounts, s
 
   // This follows the ridge up to an offset of a billion, without the program's help.
   wide = up_to_a_billion(bounds)
-  growth = ((1.0 + wide.offset.high) / (1.0 + wide.offset.low)).pow(1.0 / 80.0)
-  ridge = List.filled_by(81, step => {
-    offset = (1.0 + wide.offset.low) * growth.powi(step) - 1.0
+  ridge = offsets_across(wide.offset, 80).map(offset => {
     exponent = plain_best_exponent(values, wide.exponent, offset)
     (exponent, offset, scaled_log_likelihood(values, exponent, offset))
   })
 
   // The limit is measured from the best pair, which is seldom one of those points.
   :separated(best) = verdict(values, wide) else panic("wide bounds should give an estimate too")
-  limit = scaled_log_likelihood(values, best.exponent, best.offset) - 1.9207
-  expect ridge.all(point => point.2 <= limit + 1.9208)
+  limit = scaled_log_likelihood(values, best.exponent, best.offset) - surely_allowed_drop
+  expect ridge.all(point => point.2 <= limit + surely_rejected_drop)
   expect_no_rivals_among(ridge.filter(point => point.2 >= limit).map(point => (point.0, point.1)))
 }
 
@@ -174,13 +173,11 @@ fn expect_true_rivals(counts: [F64], best_cost: F64, a: Fit, b: Fit) {
   for rival in [a, b] {
     log_likelihood = scaled_log_likelihood(counts, rival.exponent, rival.offset)
     expect (-rival.cost.exp()).is_near(log_likelihood, 1e-6)
-    expect -1e-6 <= -best_cost.exp() - log_likelihood <= 1.9208
+    expect -1e-6 <= -best_cost.exp() - log_likelihood <= surely_rejected_drop
   }
 }
 
-fn scaled(counts: [F64], log_scale: F64) -> List<F64> {
-  counts.map(count => count * log_scale.exp())
-}
+fn scaled(counts: [F64], log_scale: F64) -> List<F64> { times(counts, log_scale.exp()) }
 
 // Drawn counts are seldom near the limit of the test. But multiplying them all multiplies every
 // log-likelihood, so this finds where they gain an estimate, and checks the verdict on each side.
@@ -191,7 +188,7 @@ fn expect_estimate_begins_at_the_limit(counts: [F64], bounds: Bounds) {
 
   enough = scaled(counts, log_scale)
   :separated(best) = verdict(enough, bounds) else panic("this scale passed")
-  limit = scaled_log_likelihood(enough, best.exponent, best.offset) - 1.9207
+  limit = scaled_log_likelihood(enough, best.exponent, best.offset) - surely_allowed_drop
   pairs = outline(enough, bounds, best.offset, limit)
   expect not pairs.is_empty()
   expect_no_rivals_among(pairs)
@@ -301,7 +298,7 @@ test "counts are even until equal probabilities are 1.920729 below their own sha
 
 test "a second peak is a rival if it's high enough, though the ridge dips in between" {
   // The peaks are at offsets -0.2 and 48, and the second is 0.68 lower for these counts.
-  counts = [2000.0, 1171.0, 1171.0, 1171.0, 1171.0, 494.0]
+  counts = stepped(1171.0, 494.0)
   bounds = bounded(offsets: (-0.9, 1000.0))
   expect verdict(scaled(counts, 2.5.ln()), bounds) is :inseparable(_, :rivals(a, b))
     and a.offset < 0.0

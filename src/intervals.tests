@@ -6,6 +6,7 @@ import ./model {
 }
 import ./samples {
   SmallBounds, SmallCounts, bounded, curve_counts, floats, ranked, ranked_from, sample_counts,
+  stepped, text_like_counts, times,
 }
 
 fn intervals_of(ranking: Ranking, bounds: Bounds = bounded()) -> Intervals {
@@ -64,7 +65,10 @@ fn expect_plain_intervals(counts: [F64], bounds: Bounds) {
 fn expect_plain_intervals_around(best: Fit, counts: [F64], bounds: Bounds) {
   found = find(ranked(counts), bounds, best)
   floor = scaled_log_likelihood(counts, best.exponent, best.offset) - allowed_drop
-  expect_ends_at(floor, found.offset, bounds.offset, at => height_at_offset(counts, bounds, at))
+  expect_ends_at(floor, found.offset, bounds.offset, at => {
+    height_at_offset(counts, bounds.exponent, at)
+  })
+
   expect_ends_at(floor, found.exponent, bounds.exponent, at => {
     height_at_exponent(counts, found.offset, at)
   })
@@ -84,13 +88,12 @@ fn expect_plain_intervals_around(best: Fit, counts: [F64], bounds: Bounds) {
 
 test "the intervals agree with the plain formula" (counts: SmallCounts, small: SmallBounds) {
   scale = each(1.0, 300.0)
-  expect_plain_intervals(floats(counts).map(count => count * scale), small.bounds())
+  expect_plain_intervals(times(floats(counts), scale), small.bounds())
 }
 
 test "the intervals of a text agree with the plain formula, where bounds cut them" (seed: u32) {
   var rng = random.new(seed)
-  counts = curve_counts(5 + rng.below(100), 0.7 + rng.float(), 5.0 * rng.float(), top: 1e5)
-    .map(count => (count * (0.99 + 0.02 * rng.float())).round())
+  counts = text_like_counts(edit rng)
   wide = intervals_of(ranked(counts))
   cuts = [wide.exponent, wide.offset].map(range => {
     width = range.high - range.low
@@ -127,13 +130,11 @@ test "searching along the bounds agrees with the intervals, even at their very e
 }
 
 // With the exponent at most 1.4, these give the ridge two peaks, near the offsets 0.6 and 2.
-fn stepped(last: F64, scale: F64) -> List<F64> {
-  [2000.0, 920.0, 920.0, 920.0, 920.0, last].map(count => count * scale)
-}
+fn two_peaked(last: F64, scale: F64) -> List<F64> { times(stepped(920.0, last), scale) }
 
 test "the intervals span two peaks, however deep the dip between them is" (last: u8) {
   // This skips the verdict, which takes far larger counts than the plain formula can follow.
-  counts = stepped(139.0 + F64(last) / 64.0, each(25.0, 50.0, 200.0))
+  counts = two_peaked(139.0 + F64(last) / 64.0, each(25.0, 50.0, 200.0))
   bounds = bounded((0.0, 1.4))
   expect_plain_intervals_around(search.walk_ridge(ranked(counts), bounds).best, counts, bounds)
 }
@@ -141,16 +142,16 @@ test "the intervals span two peaks, however deep the dip between them is" (last:
 test "an estimate's intervals span two narrow peaks of the same height" {
   bounds = bounded((0.0, 1.4))
   last = last_passing(140.0, 141.0, count => {
-    search.walk_ridge(ranked(stepped(count, 1.0)), bounds).best.exponent == 1.4
+    search.walk_ridge(ranked(two_peaked(count, 1.0)), bounds).best.exponent == 1.4
   })
 
-  found = intervals_of(ranked(stepped(last, 1e9)), bounds)
+  found = intervals_of(ranked(two_peaked(last, 1e9)), bounds)
   expect found.offset.low.is_near(0.5828, 1e-3) and found.offset.high.is_near(2.0536, 1e-3)
   expect found.exponent.low.is_near(0.9331, 1e-3) and found.exponent.high == 1.4
 }
 
 test "a bound is seen to be reached by a second peak, beyond a dip" (last: u8) {
-  ranking = ranked(stepped(139.0 + F64(last) / 64.0, each(25.0, 50.0, 200.0)))
+  ranking = ranked(two_peaked(139.0 + F64(last) / 64.0, each(25.0, 50.0, 200.0)))
   bounds = bounded((0.0, 1.4))
   best = search.walk_ridge(ranking, bounds).best
   expect would_reach_bound(ranking, bounds, best) == find(ranking, bounds, best).reach_bound(bounds)

@@ -27,7 +27,13 @@ pub fn scaled_log_likelihood(counts: [F64], exponent: F64, offset: F64) -> F64 {
   log_likelihood
 }
 
+// The README's limit: half the 95th percentile of chi-squared with one degree of freedom.
 pub const allowed_drop = 1.920729410347062
+
+// The program only places a rival near the limit, and the two formulas round differently. So tests
+// of its verdict give it the benefit of the doubt from 1.9207 to 1.9208.
+pub const surely_allowed_drop = (allowed_drop * 1e4).floor() / 1e4
+pub const surely_rejected_drop = (allowed_drop * 1e4).ceil() / 1e4
 
 // The README's rule, for pairs of (exponent, offset).
 pub fn are_quite_different(lower: (F64, F64), higher: (F64, F64)) -> Bool {
@@ -52,6 +58,7 @@ fn spread(range: Range) -> List<F64> {
   List.filled_by(31, at => range.low + (range.high - range.low) * (F64(at) / 30.0).powi(3))
 }
 
+// Returns both ends of a range and the offsets between, each a fixed factor up in 1 + offset.
 pub fn offsets_across(range: Range, steps: Size) -> List<F64> {
   growth = (1.0 + range.high) / (1.0 + range.low)
   List.filled_by(steps + 1, at => (1.0 + range.low) * growth.pow(F64(at) / F64(steps)) - 1.0)
@@ -70,9 +77,9 @@ pub fn plain_best_exponent(counts: [F64], exponents: Range, offset: F64) -> F64 
   low.expm1()
 }
 
-// The plain model's best log-likelihood at one offset. Its search never quite reaches a bound.
-pub fn height_at_offset(counts: [F64], bounds: Bounds, offset: F64) -> F64 {
-  exponents = bounds.exponent
+// Returns the best log-likelihood at one offset. The ternary search never quite reaches a bound, so
+// those are tried too.
+pub fn height_at_offset(counts: [F64], exponents: Range, offset: F64) -> F64 {
   [exponents.low, plain_best_exponent(counts, exponents, offset), exponents.high]
       .map(exponent => scaled_log_likelihood(counts, exponent, offset))
       .max()
@@ -105,7 +112,7 @@ pub fn height_on_bounds(counts: [F64], bounds: Bounds) -> F64 {
 
   if not offsets.is_fixed() {
     for at in [offsets.low, offsets.high] {
-      height = max(height, height_at_offset(counts, bounds, at))
+      height = max(height, height_at_offset(counts, exponents, at))
     }
   }
 

@@ -1,4 +1,5 @@
 // Counts and bounds for tests, both fixed and drawn.
+import random
 import ./bounds { Bounds, Range }
 import ./counts { Ranking }
 
@@ -45,3 +46,17 @@ pub fn SmallBounds.bounds(self) -> Bounds {
 pub fn curve_counts(words: Size, exponent: F64, offset: F64, top: F64) -> List<F64> {
   List.filled_by(words, at => top * ((1.0 + offset) / (F64(at + 1) + offset)).pow(exponent))
 }
+
+// Draws counts like a text's: each is a whole number, within 1% of a usual curve.
+pub fn text_like_counts(edit rng: random.Rng) -> List<F64> {
+  curve_counts(5 + rng.below(100), 0.7 + rng.float(), 5.0 * rng.float(), top: 1e5)
+    .map(count => (count * (0.99 + 0.02 * rng.float())).round())
+}
+
+// One common word, four equal ones and a rare one often give the ridge two peaks.
+pub fn stepped(middle: F64, last: F64) -> List<F64> {
+  [2000.0, middle, middle, middle, middle, last]
+}
+
+// The counts of a text that's longer by a factor.
+pub fn times(counts: [F64], factor: F64) -> List<F64> { counts.map(count => count * factor) }

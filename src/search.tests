@@ -1,9 +1,11 @@
 import random
 import ./model {
-  last_passing, pairs_within, plain_best_exponent, plain_log_likelihood, scaled_log_likelihood,
+  height_at_offset, last_passing, offsets_across, pairs_within, plain_best_exponent,
+  plain_log_likelihood,
 }
 import ./samples {
   SmallBounds, SmallCounts, bounded, curve_counts, floats, ranked, ranked_from, sample_counts,
+  stepped,
 }
 
 fn best_fit(counts: [F64], bounds: Bounds) -> Fit { walk_ridge(ranked(counts), bounds).best }
@@ -63,26 +65,17 @@ test "a steep curve is recovered from counts that span thousands of digits" {
   expect best.exponent.is_near(4000.0, 1e-7)
 }
 
-// One common word, four equal ones and a rare one often give the ridge two peaks.
-fn stepped(middle: F64, last: F64) -> List<F64> { [2000.0, middle, middle, middle, middle, last] }
-
 test "the higher of two peaks wins, whichever comes first" {
   bounds = bounded(offsets: (-0.9, 1000.0))
   expect best_fit(stepped(826.0, 95.0), bounds).offset.is_near(-0.418122, 1e-6)
   expect best_fit(stepped(826.0, 30.0), bounds).exponent == 10.0
 }
 
-fn plain_height(counts: [F64], exponents: Range, offset: F64) -> F64 {
-  scaled_log_likelihood(counts, plain_best_exponent(counts, exponents, offset), offset)
-}
-
 fn expect_best_on_ridge(counts: [F64], bounds: Bounds) {
   best = best_fit(counts, bounds)
   log_likelihood = plain_log_likelihood(counts, best.exponent, best.offset)
-  growth = (1.0 + bounds.offset.high) / (1.0 + bounds.offset.low)
-  for step in 0..=100 {
-    offset = (1.0 + bounds.offset.low) * growth.pow(F64(step) / 100.0) - 1.0
-    expect plain_height(counts, bounds.exponent, offset) <= log_likelihood + 1e-6
+  for offset in offsets_across(bounds.offset, 100) {
+    expect height_at_offset(counts, bounds.exponent, offset) <= log_likelihood + 1e-6
   }
 }
 
@@ -109,8 +102,8 @@ fn level_at(offset: F64, middle: F64, run: Size) -> List<F64> {
   front = [2000.0] + List.filled(run, middle)
   exponents = bounded().exponent
   last = last_passing(0.0, middle, count => {
-    plain_height(front + [count], exponents, offset + 1e-3)
-      > plain_height(front + [count], exponents, offset - 1e-3)
+    height_at_offset(front + [count], exponents, offset + 1e-3)
+      > height_at_offset(front + [count], exponents, offset - 1e-3)
   })
 
   front + [last]

@@ -5,7 +5,7 @@ import ../main {
   bare_lines, field, no_answer, options_for, printed, sample_lines, sample_words, with_tool,
 }
 import ../model { pairs_within, plain_log_likelihood }
-import ../samples { SmallBounds, SmallCounts, floats }
+import ../samples { SmallBounds, SmallCounts, floats, times }
 
 test "prints the exponent, the offset and the log-likelihood" with scenarios {
   with_tool(() => {
@@ -123,7 +123,7 @@ fn expect_flagged(value: F64, flag: Str, range: Range) {
 test "the printed numbers agree with the plain formula" (counts: SmallCounts, small: SmallBounds)
     with scenarios {
   // With a thousand times the text, many more of these get an estimate.
-  values = floats(counts).map(count => count * 1000.0)
+  values = times(floats(counts), 1000.0)
   bounds = small.bounds()
   arguments = options_for(bounds)
   with_tool(() => {

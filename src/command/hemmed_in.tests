@@ -6,7 +6,7 @@ import ../intervals
 import ../main { bare_lines, field, no_answer, options_for, printed, too_narrow, with_tool }
 import ../model { allowed_drop, height_on_bounds }
 import ../samples {
-  SmallBounds, SmallCounts, bounded, curve_counts, floats, ranked_from, sample_counts,
+  SmallBounds, SmallCounts, bounded, floats, ranked_from, sample_counts, text_like_counts, times,
 }
 import ../search
 
@@ -89,7 +89,7 @@ test "an estimate has a warning just if a pair on a bound fits about equally wel
   small: SmallBounds,
 ) with scenarios {
   scale = each(1.0, 30.0)
-  with_tool(() => expect_warning_if_due(floats(counts).map(count => count * scale), small.bounds()))
+  with_tool(() => expect_warning_if_due(times(floats(counts), scale), small.bounds()))
 }
 
 // Fixes a parameter, or puts each of its bounds either near that end of its interval or well clear.
@@ -107,8 +107,7 @@ test "a text's estimate has a warning just if it's due, with bounds near its int
   seed: u32,
 ) with scenarios {
   var rng = random.new(seed)
-  counts = curve_counts(5 + rng.below(100), 0.7 + rng.float(), 5.0 * rng.float(), top: 1e5)
-    .map(count => (count * (0.99 + 0.02 * rng.float())).round())
+  counts = text_like_counts(edit rng)
   ranking = ranked_from(1, counts)
   best = search.walk_ridge(ranking, bounded()).best
   wide = intervals.find(ranking, bounded(), best)
