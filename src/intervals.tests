@@ -5,8 +5,8 @@ import ./model {
   plain_best_exponent, scaled_log_likelihood,
 }
 import ./samples {
-  SmallBounds, SmallCounts, bounded, curve_counts, floats, ranked, ranked_from, sample_counts,
-  stepped, text_like_counts, times,
+  Extremes, SmallBounds, SmallCounts, bounded, curve_counts, floats, ranked, ranked_from,
+  sample_counts, stepped, text_like_counts, times,
 }
 
 fn intervals_of(ranking: Ranking, bounds: Bounds = bounded()) -> Intervals {
@@ -127,6 +127,14 @@ test "searching along the bounds agrees with the intervals, even at their very e
     2 => bounded(offsets: ((offset.low - hair) / (1.0 + hair), 1000.0))
     else => bounded(offsets: (0.0, (offset.high + hair) / (1.0 - hair)))
   })
+}
+
+test "searching along the bounds agrees with the intervals, at any size" (extremes: Extremes) {
+  // This skips the verdict, since few of these get an estimate.
+  ranking = extremes.ranking()
+  bounds = extremes.bounds()
+  best = search.walk_ridge(ranking, bounds).best
+  expect would_reach_bound(ranking, bounds, best) == find(ranking, bounds, best).reach_bound(bounds)
 }
 
 // With the exponent at most 1.4, these give the ridge two peaks, near the offsets 0.6 and 2.

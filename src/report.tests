@@ -2,7 +2,7 @@ import ./counts { Ranking }
 import ./flatness
 import ./intervals
 import ./logs
-import ./samples { bounded }
+import ./samples { Extremes, bounded }
 
 const range = Range { low: -0.12345678, high: 2.0 }
 
@@ -47,58 +47,16 @@ fn expect_finite_reports(ranking: Ranking, bounds: Bounds) {
   }
 }
 
-test "extreme counts and bounds give a report of finite numbers" {
+test "extreme counts and bounds give a report of finite numbers, from any first rank" {
   huge = "1{"0".repeat(400)}"
   input = each("9\n5\n1", "7\n0\n0", "{huge}\n1\n1", "{huge}\n{huge}\n0")
   exponents = each((0.0, F64.max_value()), (1e300, F64.max_value()), (0.0, 1e-300))
   offsets = each(((-1.0).nextafter(0.0), 1.0), (1e306, F64.max_value()))
-  expect_finite_reports(counts.parse(input, :word_first), bounded(exponents, offsets))
+  skipped = each(0, 2)
+  listed = counts.parse("{huge}\n".repeat(skipped) + input, :word_first)
+  expect_finite_reports(listed.between(skipped + 1, skipped + 3), bounded(exponents, offsets))
 }
 
-// A count of up to 5,000 digits, and a range whose ends are any floats that the options accept.
-type Zeros = Int where 0 <= it <= 5000
-type HugeCounts = List<(u8, Zeros)> where it.size <= 4
-type Magnitude = Int where -330 <= it <= 309
-
-fn range_above(floor: F64, a: Magnitude, b: Magnitude) -> Range {
-  ends = [a, b].map(power => min(floor + 10.0.pow(F64(power)), F64.max_value()))
-  Range { low: min(ends[0], ends[1]), high: max(ends[0], ends[1]) }
-}
-
-test "counts and bounds of any size give a report of finite numbers" (
-  others: HugeCounts,
-  first: Zeros,
-  exponents: (Magnitude, Magnitude),
-  offsets: (Magnitude, Magnitude),
-) {
-  input = ([(u8(1), first)] + others).map(((digits, zeros)) => "{digits}{"0".repeat(zeros)}")
-  ranking = counts.parse(input.join("\n"), :word_first)
-  bounds = Bounds {
-    exponent: range_above(0.0, exponents.0, exponents.1),
-    offset: range_above((-1.0).nextafter(0.0), offsets.0, offsets.1),
-  }
-
-  expect_finite_reports(ranking, bounds)
-
-  best = search.walk_ridge(ranking, bounds).best
-  found = intervals.find(ranking, bounds, best)
-  expect intervals.would_reach_bound(ranking, bounds, best) == found.reach_bound(bounds)
-
-  // The proofs about the best pair leave out a NaN, which could hide among the pairs that lost.
-  ridge = search.walk_ridge(ranking, bounds)
-  expect ridge.points.all(point => not point.cost.is_nan())
-
-  // They also leave out the points that aren't summits, which may only win by rounding. The 1000
-  // allows for the logarithms of the parameters.
-  rounding = 1e-14 * (1000.0 + max(ranking.log_total, ridge.best.cost.abs()))
-  expect ridge.points.all(point => point.cost >= ridge.best.cost - rounding)
-}
-
-test "extreme counts and bounds give finite numbers for later ranks too" {
-  huge = "1{"0".repeat(400)}"
-  input = each("9\n5\n1", "7\n0\n0", "{huge}\n1\n1", "{huge}\n{huge}\n0")
-  exponents = each((0.0, F64.max_value()), (1e300, F64.max_value()), (0.0, 1e-300))
-  offsets = each(((-1.0).nextafter(0.0), 1.0), (1e306, F64.max_value()))
-  ranking = counts.parse("{huge}\n{huge}\n{input}", :word_first).between(3, 5)
-  expect_finite_reports(ranking, bounded(exponents, offsets))
+test "counts and bounds of any size give a report of finite numbers" (extremes: Extremes) {
+  expect_finite_reports(extremes.ranking(), extremes.bounds())
 }

@@ -60,3 +60,32 @@ pub fn stepped(middle: F64, last: F64) -> List<F64> {
 
 // The counts of a text that's longer by a factor.
 pub fn times(counts: [F64], factor: F64) -> List<F64> { counts.map(count => count * factor) }
+
+pub type Zeros = Int where 0 <= it <= 5000
+pub type HugeCounts = List<(u8, Zeros)> where it.size <= 4
+pub type Magnitude = Int where -330 <= it <= 309
+
+// Counts of up to 5,000 digits, and bounds whose ends are any floats that the options accept.
+pub data Extremes {
+  others: HugeCounts,
+  first: Zeros,
+  exponents: (Magnitude, Magnitude),
+  offsets: (Magnitude, Magnitude),
+}
+
+pub fn Extremes.ranking(self) -> Ranking {
+  lines = ([(u8(1), @first)] + @others).map(((digits, zeros)) => "{digits}{"0".repeat(zeros)}")
+  counts.parse(lines.join("\n"), :word_first)
+}
+
+pub fn Extremes.bounds(self) -> Bounds {
+  Bounds {
+    exponent: range_above(0.0, @exponents.0, @exponents.1),
+    offset: range_above((-1.0).nextafter(0.0), @offsets.0, @offsets.1),
+  }
+}
+
+fn range_above(floor: F64, a: Magnitude, b: Magnitude) -> Range {
+  ends = [a, b].map(power => min(floor + 10.0.pow(F64(power)), F64.max_value()))
+  Range { low: min(ends[0], ends[1]), high: max(ends[0], ends[1]) }
+}

@@ -4,8 +4,8 @@ import ./model {
   plain_log_likelihood,
 }
 import ./samples {
-  SmallBounds, SmallCounts, bounded, curve_counts, floats, ranked, ranked_from, sample_counts,
-  stepped,
+  Extremes, SmallBounds, SmallCounts, bounded, curve_counts, floats, ranked, ranked_from,
+  sample_counts, stepped,
 }
 
 fn best_fit(counts: [F64], bounds: Bounds) -> Fit { walk_ridge(ranked(counts), bounds).best }
@@ -146,6 +146,20 @@ test "a curve's parameters come back to six places, however near the bounds are"
 
 test "with every count on one word, the steepest exponent wins, even near the largest float" {
   expect best_fit([7.0, 0.0], bounded((1e308, 1.7e308), (-0.9, -0.9))).exponent == 1.7e308
+}
+
+test "no point is a NaN or beats the best fit, with counts and bounds of any size" (
+  extremes: Extremes,
+) {
+  // The proofs about the best pair leave out a NaN, which could hide among the pairs that lost.
+  ranking = extremes.ranking()
+  ridge = walk_ridge(ranking, extremes.bounds())
+  expect ridge.points.all(point => not point.cost.is_nan())
+
+  // They also leave out the points that aren't summits, which may only win by rounding. The 1000
+  // allows for the logarithms of the parameters.
+  rounding = 1e-14 * (1000.0 + max(ranking.log_total, ridge.best.cost.abs()))
+  expect ridge.points.all(point => point.cost >= ridge.best.cost - rounding)
 }
 
 test "later ranks of a curve give back its parameters" {
