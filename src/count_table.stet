@@ -1,8 +1,8 @@
 // Lays out each word's count beside the curve's. It's bytes, since a word needn't be UTF-8.
-import ./counts { Ranking }
 import ./curve
 import ./entries { Entry }
 import ./flatness { Verdict }
+import ./ranking { Ranking }
 import ./report
 
 // `ranked` has every word that was listed, and `fitted` has just the ranks that get a row.

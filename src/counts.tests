@@ -51,10 +51,3 @@ test "a damaged list is read or refused, and never panics" (position: u8, byte: 
   ranking = parse(input, :word_first) catch _ { return }
   expect ranking.log_total.is_finite()
 }
-
-test "chosen ranks include both ends and keep their numbers, even if that splits a tie" {
-  chosen = parse("5\n9\n5\n1\n5\n7", :word_first).between(2, 4)
-  expect chosen.log_counts == [7.0.ln(), 5.0.ln(), 5.0.ln()]
-  expect (chosen.first_rank, chosen.last_rank()) == (2, 4)
-  expect chosen.log_total.is_near(17.0.ln(), 1e-14)
-}

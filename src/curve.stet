@@ -1,6 +1,6 @@
 // The counts that a pair leads one to expect.
-import ./counts { Ranking }
 import ./logs
+import ./ranking { Ranking }
 import ./search { Fit }
 
 // Shares the total count out among the ranks, and returns the logarithm of each share. As in the

@@ -3,9 +3,9 @@
 // It's a likelihood-ratio test: a pair fits *about as well* as the best one if the counts can't
 // reject it at the 95% level. The two can't be separated if such pairs are quite different.
 import ./bounds { Bounds, Range }
-import ./counts { Ranking }
 import ./likelihood { Family }
 import ./limit { Standard, gentlest_in, is_good, ridge_end, steepest_in }
+import ./ranking { Ranking }
 import ./search { Fit, Ridge }
 
 // Only `separated` holds the best pair, so a report has no way to show it otherwise. Nor can it

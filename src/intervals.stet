@@ -4,9 +4,9 @@
 // between them, the exponents that pass run from a gentle *edge* to a steep one. The lowest and
 // highest exponents are where those edges bulge furthest, which is seldom at the ridge's ends.
 import ./bounds { Bounds, Range }
-import ./counts { Ranking }
 import ./likelihood { Family }
 import ./limit { Standard }
+import ./ranking { Ranking }
 import ./roots { Sample }
 import ./search { Fit }
 

@@ -7,8 +7,8 @@
 //
 // A log-likelihood is never positive, and may itself be too large for a float. So it's passed
 // around as a *cost*, which is ln(-log-likelihood). The lower the cost, the better the fit.
-import ./counts { Ranking }
 import ./logs
+import ./ranking { Ranking }
 
 // The curves that share one offset. It keeps the work that doesn't depend on the exponent.
 pub type Family {

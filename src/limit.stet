@@ -1,8 +1,8 @@
 // The limit of the likelihood-ratio test, and the searches that find where pairs reach it.
 import ./bounds { Bounds, Range }
-import ./counts { Ranking }
 import ./likelihood { Family }
 import ./logs
+import ./ranking { Ranking }
 import ./roots { Sample }
 import ./search { Fit }
 

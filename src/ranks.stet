@@ -1,8 +1,8 @@
 // The user's choice of which ranks to fit.
 import big { Nat }
 import system
-import ./counts { Ranking }
 import ./logs
+import ./ranking { Ranking }
 
 // A rank that's too large for an Int is still a whole number, and is just past the last word.
 pub data Rank { number: Nat }

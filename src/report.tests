@@ -1,7 +1,8 @@
-import ./counts { Ranking }
+import ./counts
 import ./flatness
 import ./intervals
 import ./logs
+import ./ranking { Ranking }
 import ./samples { Extremes, bounded }
 
 const range = Range { low: -0.12345678, high: 2.0 }

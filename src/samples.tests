@@ -1,7 +1,8 @@
 // Counts and bounds for tests, both fixed and drawn.
 import random
 import ./bounds { Bounds, Range }
-import ./counts { Ranking }
+import ./counts
+import ./ranking { Ranking }
 
 // Exactly 277200 / (rank + 2), so the best pair is the exponent 1 and the offset 2.
 pub const sample_counts: List<F64> = [92400.0, 69300.0, 55440.0, 46200.0, 39600.0, 34650.0]

@@ -5,8 +5,8 @@
 // small steps, and climbs every peak that it passes. It takes smaller steps where there's a dip
 // close to a summit, since a step that crosses both a dip and a peak shows neither.
 import ./bounds { Bounds, Range }
-import ./counts { Ranking }
 import ./likelihood { Family }
+import ./ranking { Ranking }
 import ./roots { Sample }
 
 // A pair, and its cost, which is ln(-log-likelihood).

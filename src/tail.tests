@@ -1,5 +1,5 @@
-import ./counts { Ranking }
 import ./likelihood { Family }
+import ./ranking { Ranking }
 import ./samples { Runs, counts_in_runs, curve_counts, ranked }
 
 // A cost adds up logarithms as large as these, and so can't be more exact than their last digits.
