@@ -14,11 +14,11 @@ pub fn bytes(ranked: [Entry], fitted: Ranking, verdict: Verdict) -> List<u8> {
         + due_rows(
           ranked,
           fitted.first_rank,
-          fitted.word_count(),
+          fitted.rank_count(),
           curve.log_expected_counts(fit, fitted),
         )
     } else {
-      due_header(ranked[0]) + "\n" + due_rows(ranked, fitted.first_rank, fitted.word_count(), [])
+      due_header(ranked[0]) + "\n" + due_rows(ranked, fitted.first_rank, fitted.rank_count(), [])
     }
 
   var output = header(ranked[0], has_expected: verdict is :separated(_)).into_bytes()
@@ -28,7 +28,7 @@ pub fn bytes(ranked: [Entry], fitted: Ranking, verdict: Verdict) -> List<u8> {
     []
   }
 
-  for at in 0..fitted.word_count() {
+  for at in 0..fitted.rank_count() {
     rank = fitted.first_rank + at
     add_row(edit output, rank, ranked[rank - 1], log_counts.get(at))
   }

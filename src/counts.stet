@@ -18,14 +18,10 @@ pub type Layout = word_first | count_first
 // Reads a line for each word, such as "the 120", or just "120". Blank lines are skipped.
 pub fn parse(input: [u8], layout: Layout) -> Ranking {
   // Every line that isn't blank gets a rank.
-  claim if succeeds {
-    result.word_count()
-      == filled_lines((input.strip_prefix(byte_order_mark) else input).split('\n').remaining())
-  }
+  claim if succeeds { result.rank_count() == filled_lines(due_lines(input)) }
 
-  body = input.strip_prefix(byte_order_mark) else input
   var tally = Tally {}, number = 0
-  for line in body.split('\n') {
+  for line in lines_of(input) {
     number += 1
     tally.add_line(line, layout) catch problem { fail InputError.bad_line(number, problem) }
   }
@@ -40,13 +36,13 @@ pub fn parse(input: [u8], layout: Layout) -> Ranking {
 // Returns what each line says, in an input that `parse` has accepted. It's a second pass, so that a
 // run without a table doesn't have to keep these.
 pub fn entries_in(input: [u8], layout: Layout) -> List<Entry> {
-  claim result
-    == (input.strip_prefix(byte_order_mark) else input).split('\n')
-      .remaining()
-      .filter_map(line => due_entry(line, layout))
+  claim result == due_lines(input).filter_map(line => due_entry(line, layout))
 
-  body = input.strip_prefix(byte_order_mark) else input
-  body.split('\n').filter_map(line => entry_in(line, layout) catch _ { panic("parse accepted it") })
+  lines_of(input).filter_map(line => entry_in(line, layout) catch _ { panic("parse accepted it") })
+}
+
+spec fn due_lines(input: [u8]) -> [[u8]] {
+  (input.strip_prefix(byte_order_mark) else input).split('\n').remaining()
 }
 
 spec fn due_entry(line: [u8], layout: Layout) -> Entry? {
@@ -62,6 +58,11 @@ spec fn filled_lines(lines: [[u8]]) -> Int {
 }
 
 const byte_order_mark: [u8] = [0xef, 0xbb, 0xbf]
+
+fn lines_of(input: [u8]) -> ByteParts {
+  body = input.strip_prefix(byte_order_mark) else input
+  body.split('\n')
+}
 
 // The lines that have been read so far. `words` stays empty if they are bare counts.
 type Tally { log_counts: List<F64> = [], words: Set<List<u8>> = Set() }

@@ -38,7 +38,7 @@ pub fn judge(ranking: Ranking, bounds: Bounds) -> Verdict {
   // It has no rivals within the user's own bounds, whether or not a parameter is fixed.
   claim if result is :separated(_) {
     not has_rivals_within(ranking, bounds)
-      and ranking.word_count() > free_parameters(bounds)
+      and ranking.rank_count() > free_parameters(bounds)
       and not (is_free(bounds) and is_even(ranking))
   }
 
@@ -54,7 +54,7 @@ pub fn judge(ranking: Ranking, bounds: Bounds) -> Verdict {
   // An estimate is only withheld for a reason that's true.
   claim if result is :inseparable(_, reason) {
     match reason {
-      :too_few_words => ranking.word_count() <= free_parameters(bounds)
+      :too_few_words => ranking.rank_count() <= free_parameters(bounds)
       :even_counts => is_free(bounds) and is_even(ranking)
       :rivals(_, _) => has_rivals_within(ranking, bounds)
       :rivals_when_lifted =>
@@ -67,7 +67,7 @@ pub fn judge(ranking: Ranking, bounds: Bounds) -> Verdict {
 
   // Narrow bounds could hide these two cases, by leaving no room for a rival.
   free = [bounds.exponent, bounds.offset].count(range => not range.is_fixed())
-  if ranking.word_count() <= free { return :inseparable(best.cost, :too_few_words) }
+  if ranking.rank_count() <= free { return :inseparable(best.cost, :too_few_words) }
   if free == 2 and is_even(ranking) { return :inseparable(best.cost, :even_counts) }
 
   if find_rivals(ranking, bounds, ridge) is some((a, b)) {

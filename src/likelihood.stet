@@ -57,7 +57,7 @@ pub fn Family.gentle_exponent(self) -> F64 {
 
 // Returns the cost of giving each word its own share of the total, which no curve can beat.
 pub fn lowest_possible_cost(ranking: Ranking) -> F64 {
-  logs.sum(ranking.word_count(), at => {
+  logs.sum(ranking.rank_count(), at => {
     log_count = ranking.log_counts[at]
     if log_count == logs.of_zero {
       log_count

@@ -105,7 +105,7 @@ claim before Report.text(shown) {
 
 // It counts all the words that were listed.
 claim before Report.text(shown) {
-  any counts.parse(_, _) returned listed { shown.listed_words == listed.word_count() }
+  any counts.parse(_, _) returned listed { shown.listed_words == listed.rank_count() }
 }
 
 // An estimate has intervals just if the user asked for them. They're that estimate's.
@@ -180,7 +180,7 @@ fn main() -> u8 {
     }
   }
 
-  listed_words = ranking.word_count()
+  listed_words = ranking.rank_count()
   var chosen_ranks: (Int, Int)? = none
   if options.chooses_ranks() {
     ranking = ranks.choose(ranking, options.min_rank, options.max_rank) catch e {

@@ -25,9 +25,9 @@ fn starting_at(first_rank: Int, take log_counts: List<F64>) -> Ranking {
   Ranking { first_rank, tail: Tail(log_counts), log_counts, log_total }
 }
 
-pub fn Ranking.word_count(self) -> Size { @log_counts.size }
+pub fn Ranking.rank_count(self) -> Size { @log_counts.size }
 
-pub fn Ranking.last_rank(self) -> Int { @first_rank + @word_count() - 1 }
+pub fn Ranking.last_rank(self) -> Int { @first_rank + @rank_count() - 1 }
 
 pub fn Ranking.skipped_ranks(self) -> F64 { F64(@first_rank - 1) }
 
@@ -44,7 +44,7 @@ pub fn Ranking.between(self, first: Int, last: Int) -> Ranking {
 // Words outside the chosen ranks leave no trace in the ranking that's fitted.
 pub proof fn other_ranks_are_ignored(a: Ranking, b: Ranking, first: Int, last: Int) {
   require a.first_rank == 1 and b.first_rank == 1
-  require 1 <= first <= last <= min(a.word_count(), b.word_count())
+  require 1 <= first <= last <= min(a.rank_count(), b.rank_count())
   require identical(a.log_counts[first - 1..last], b.log_counts[first - 1..last])
 
   claim identical(a.between(first, last), b.between(first, last))

@@ -22,9 +22,10 @@ pub fn Tail.condensed(log_counts: [F64]) -> Tail { condense(2, after_first(log_c
 
 fn after_first(log_counts: [F64]) -> [F64] { log_counts.last_items(max(log_counts.size - 1, 0)) }
 
-fn term_for_each(first_rank: Int, log_counts: [F64]) -> Tail {
+// Here and below, `log_counts` are those of a *run* of ranks, which begins at the rank `run_start`.
+fn term_for_each(run_start: Int, log_counts: [F64]) -> Tail {
   Tail {
-    ranks: List.filled_by(log_counts.size, at => F64(first_rank + at)),
+    ranks: List.filled_by(log_counts.size, at => F64(run_start + at)),
     log_widths: List.filled(log_counts.size, 0.0),
     log_counts: copy log_counts,
   }
@@ -34,15 +35,15 @@ fn term_for_each(first_rank: Int, log_counts: [F64]) -> Tail {
 const node_count = 20
 
 // Halves a run until each part can be summarized, or is too short to gain by it.
-fn condense(first_rank: Int, log_counts: [F64]) -> Tail {
-  if log_counts.size < 2 * node_count { return term_for_each(first_rank, log_counts) }
-  if log_counts.size <= first_rank and summarize(first_rank, log_counts) is some(summary) {
+fn condense(run_start: Int, log_counts: [F64]) -> Tail {
+  if log_counts.size < 2 * node_count { return term_for_each(run_start, log_counts) }
+  if log_counts.size <= run_start and summarize(run_start, log_counts) is some(summary) {
     return summary
   }
 
   half = log_counts.size / 2
-  front = condense(first_rank, log_counts[..half])
-  back = condense(first_rank + half, log_counts[half..])
+  front = condense(run_start, log_counts[..half])
+  back = condense(run_start + half, log_counts[half..])
   Tail {
     ranks: front.ranks + back.ranks,
     log_widths: front.log_widths + back.log_widths,
@@ -52,7 +53,7 @@ fn condense(first_rank: Int, log_counts: [F64]) -> Tail {
 
 // Shares a run out among its Chebyshev nodes, by each node's Lagrange polynomial. Returns none if a
 // share has no logarithm, as happens if the run is short or its counts drop sharply.
-fn summarize(first_rank: Int, log_counts: [F64]) -> Tail? {
+fn summarize(run_start: Int, log_counts: [F64]) -> Tail? {
   radius = F64(log_counts.size - 1) / 2.0
   nodes = List.filled_by(node_count, at => {
     radius * (1.0 - (pi * (F64(at) + 0.5) / F64(node_count)).cos())
@@ -70,7 +71,7 @@ fn summarize(first_rank: Int, log_counts: [F64]) -> Tail? {
     count = math.dot(shares, scaled_counts)
     if not (width > 0.0 and count > 0.0) { return none }
 
-    summary.ranks.push(F64(first_rank) + node)
+    summary.ranks.push(F64(run_start) + node)
     summary.log_widths.push(width.ln())
     summary.log_counts.push(log_largest + count.ln())
   }
