@@ -2,15 +2,16 @@
 # Runs the built program, $PROGRAM, with --table on large vocabularies.
 set -eu
 export LC_ALL=C
+. "$(dirname "$0")/helpers.sh"
 
 # Most counts are tied, and the lines are in no useful order. No word is valid UTF-8, and every
 # tenth has a quote.
 text() {
-  awk -v words="$1" 'BEGIN {
+  curve "$1" $((3 * $1)) | awk -v words="$1" '{ counts[NR] = $0 } END {
     for (line = 1; line <= words; line++) {
       rank = 1 + (line * 7919) % words
       quote = line % 10 ? "" : "\""
-      printf "%s%x\351 %.0f\n", quote, (line * 104729) % words, 3 * words / (rank + 2.7) ^ 1.1
+      printf "%s%x\351 %s\n", quote, (line * 104729) % words, counts[rank]
     }
   }'
 }
@@ -26,15 +27,9 @@ tail -n +2 table | cut -f 1-3 | cmp - sorted
 # A million roundings to two places mostly cancel out.
 awk 'NR > 1 { gap += $4 - $3 } END { if (gap * gap > 100 * 100) { print "off by " gap; exit 1 } }' table
 
-milliseconds() {
-  start=$(date +%s%N)
-  for _ in 1 2 3 4 5 6 7 8 9 10; do "$PROGRAM" counts "$@" > out; done
-  echo $((($(date +%s%N) - start) / 1000000))
-}
-
 # The table may double the time that an ordinary text takes. Here it adds less than a tenth.
 text 10000 > counts
-plain=$(milliseconds)
-with=$(milliseconds --table)
+plain=$(microseconds 10 counts)
+with=$(microseconds 10 counts --table)
 [ "$(wc -l < out)" -eq 10006 ] || { echo "a text got: $(head out)"; exit 1; }
-[ "$with" -le $((plain * 2)) ] || { echo "plain: $plain ms, with the table: $with ms"; exit 1; }
+[ "$with" -le $((plain * 2)) ] || { echo "plain: $plain µs, with the table: $with µs"; exit 1; }
