@@ -1,15 +1,31 @@
 # zipf-fit
 
-Fits a Zipf-Mandelbrot curve to word counts by maximum likelihood, and says when the counts can't separate its two parameters. The word at rank r gets a probability in proportion to 1 / (r + offset) ^ exponent, normalized over the ranks that are fitted.
+zipf-fit summarizes how quickly the words of a text get rarer as you go down their ranks. It ranks your word counts from most to least common, and finds the Zipf-Mandelbrot curve that makes them most likely. That curve gives the word at rank r a probability in proportion to 1 / (r + offset) ^ exponent, normalized over the ranks that are fitted. If the counts can't separate the exponent from the offset, it says so and gives no estimate.
 
-## Running it
-Build it with `stet release -o out/zipf-fit`. Then give it a file, or standard input:
+## From a text to a fit
+Build the program with `stet release -o out/zipf-fit`. Then save your text as text.txt, or make one up with this command, whose 500 words follow a curve with the exponent 1 and the offset 2:
 
-    $ printf 'of 69300\nthe 92400\nand 55440\nto 46200\nin 34650\na 39600\n' | out/zipf-fit
-    words: 6
-    exponent: 1
-    offset: 2
-    log-likelihood: -585235.7747
+    $ awk 'BEGIN { for (r = 1; r <= 500; r++) for (n = 0.5; n < 9000 / (r + 2); n++) print "word" r }' > text.txt
+
+Count the text's words, and fit the counts:
+
+    $ (export LC_ALL=C; tr -s '[:space:]' '\n' < text.txt | grep -a . | sort | uniq -c) | out/zipf-fit --count-first
+    words: 500
+    exponent: 1.000109
+    offset: 2.00075
+    log-likelihood: -249738.2484
+
+Keep `LC_ALL=C` and `-a`. They make each step take the text as bytes, so UTF-8 and Latin-1 texts get the same counts in any locale. Words are split only at ASCII whitespace.
+
+## Reading the report
+- `words` is the number of different words.
+- `exponent` says how quickly the counts fall. The higher it is, the steeper the curve.
+- `offset` says how much the curve flattens among the most common words.
+- `log-likelihood` is the sum of count × ln(probability), without the multinomial coefficient. The estimate is the pair that makes it highest.
+
+The search keeps within bounds, which you can set. An estimate that lands on a bound is flagged, since a better fit may lie beyond it. The report doesn't say whether the curve suits the counts, which `--table` helps you to judge.
+
+When the counts are so flat that quite different pairs fit about equally well, you get no estimate:
 
     $ printf '110\n105\n100\n95\n90\n85\n' | out/zipf-fit
     words: 6
@@ -20,11 +36,48 @@ Build it with `stet release -o out/zipf-fit`. Then give it a file, or standard i
       exponent 0.136458, offset 0 (on its lower bound), log-likelihood -1046.1159
       exponent 10 (on its upper bound), offset 1000 (on its upper bound), log-likelihood -1047.3921
 
-Each line is a word and its count with spaces or tabs between, or just a count. Counts are whole numbers of any size, in any order. A count of 0 still takes up a rank. To start from a text:
+To estimate one parameter from such counts, fix the other by giving it equal bounds, as with `--min-offset 2.7 --max-offset 2.7`. The estimate then holds only for the value that you chose. If even that one is too loose, the report still says that the two can't be separated.
 
-    (export LC_ALL=C; tr -s '[:space:]' '\n' < README.md | grep -a . | sort | uniq -c) | out/zipf-fit --count-first
+## What's proved, and what's only tested
+The proofs cover what the program does with the numbers that it works out. The arithmetic itself, and whether a search finds all that there is, are only tested. *Rivals* are two quite different pairs that fit about equally well, as "How it decides" defines them.
 
-Keep `LC_ALL=C` and `-a`. They make each step take the text as bytes, so UTF-8 and Latin-1 texts get the same counts in any locale. Words are split only at ASCII whitespace.
+These are proved, for every run that doesn't crash or go on forever:
+- **Your options.** Exactly the ranks that you choose are fitted, within exactly your bounds. Once ranked, other words have no effect on the verdict, the estimate or the intervals.
+- **The output.** A fit that exits with 0 has printed the report, then the table if you asked for it, and nothing else. The report is the same with or without the table. It counts all the words listed, names the ranks if you chose them, and has an estimate's intervals if you asked for them. A run fails only if its options, file, counts or ranks were refused, or it couldn't write.
+- **Ranking.** Each line that isn't blank gets one rank. Sorting the counts loses none, and puts them in order from most to least.
+- **The estimate** is the best *summit* that the search finds, which is a peak or a bound that the likelihood rises to. The log-likelihood is that pair's, before rounding. The search tries both of the offset's bounds, and climbs to a peak wherever the likelihood rises at one step and falls at the next. No such peak beats the estimate. Nor does any step, unless the likelihood still rises from it within your bounds.
+- **The verdict.** You get no estimate if the search finds rivals within your bounds, or there are no more words than free parameters. With neither parameter fixed, you also get none if it judges the counts to be even, or finds rivals once each upper bound is lifted to at least a billion. Otherwise you get one.
+- **Intervals.** Before rounding, an interval holds its estimate. It also holds every pair that its search returns, once an end that's very near a bound is moved onto it.
+- **Bounds and flags.** Every pair and interval that's shown is within your bounds. A value is flagged as on its lower bound, on its upper bound or fixed exactly when it is, and rounding never moves it onto a bound, off one or past one.
+- **Warnings.** You're told that a free parameter's estimate, or an end of its printed interval, is on a bound exactly when it is. An estimate with neither intervals nor that warning gets the one about a pair on a bound exactly when the search along the bounds says that an interval would reach one.
+- **The table.** Each fitted rank gets one row, in order, with its own word and count. Rows are ranked by the count's exact value, however long it is, and then by the word's bytes. By the usual rules for quotes, a word is read back exactly, and swallows nothing after it. There's an `expected` column, in the header and in every row, exactly when there's an estimate.
+
+Two pairs that are shown as rivals really are rivals, before rounding. That's checked on every call, by a check that's proved never to be skipped.
+
+The proofs take the program's own log-likelihood, its limit of 1.92 and its test for even counts as given. They don't rule out a NaN (a number that's undefined), which could spoil the ranking or the choice of the best pair.
+
+These are only tested, the first five against the plain formula on generated counts and bounds:
+- The log-likelihood is right, and no pair within the bounds is more likely, even if there are two peaks, or a bound is close to a peak or a dip.
+- No rivals are missed, even at the very point where counts gain an estimate.
+- An interval's ends are right, and it leaves out no pair that fits about equally well.
+- An estimate has a warning just if a pair with a free parameter on its bound fits about equally well, with or without `--intervals`.
+- The table's expected counts are those of the estimate before rounding, and add up to the observed ones.
+- A standard reader of tab-separated files gets back each word and its count.
+- Chosen ranks get the weights of their own numbers, and only the ranks that should be are refused.
+- The weighted points that stand in for long runs of ranks give the same sums and verdict, and save time.
+- Nothing overflows, underflows or gives a NaN, with counts of thousands of digits and bounds up to the largest float.
+- Counts and options reach the fit as you wrote them, all valid ones are accepted, and each failure gets the right exit code.
+- The printed digits are right, a value is moved onto a bound only if it's very near, and a report that shows no pair words its reason correctly.
+- This page's examples print what's shown, and its recipes keep every word of a text or a table, whatever its bytes, in the C, UTF-8 and Latin-1 locales.
+
+## Input and options
+The program reads a file that you name, or standard input. Each line is a word and its count with spaces or tabs between, or just a count. Counts are whole numbers of any size, in any order. A count of 0 still takes up a rank.
+
+    $ printf 'of 69300\nthe 92400\nand 55440\nto 46200\nin 34650\na 39600\n' | out/zipf-fit
+    words: 6
+    exponent: 1
+    offset: 2
+    log-likelihood: -585235.7747
 
 | Option | Default | |
 |-|-|-|
@@ -35,9 +88,7 @@ Keep `LC_ALL=C` and `-a`. They make each step take the text as bytes, so UTF-8 a
 | `--table` | | print each rank's count beside the curve's |
 | `--count-first` | | each count comes before its word |
 
-An estimate that lands on a bound is flagged. To fix a parameter, give it equal bounds. The log-likelihood is the sum of count × ln(probability), without the multinomial coefficient.
-
-Your bounds can make an estimate look surer than it is. So if neither estimate is on a bound, and `--intervals` isn't given but would show an end on a bound, the report ends with a warning, before any table. A fixed parameter doesn't count as on a bound. These counts can't be separated with the default bounds:
+Your bounds can make an estimate look surer than it is. So if neither estimate is on a bound, and `--intervals` isn't given but would show an end on one, the report ends with a warning, before any table. A parameter with equal bounds is marked as fixed, and doesn't count as on a bound. These counts can't be separated with the default bounds:
 
     $ printf '%s\n' 3696 2772 2218 1848 1584 1386 | out/zipf-fit --min-exponent 0.8
     words: 6
@@ -47,7 +98,11 @@ Your bounds can make an estimate look surer than it is. So if neither estimate i
 
     A pair on a bound fits about equally well, so the bounds may hide quite different pairs.
 
-It exits with 0 for either kind of report, 1 for bad counts, a rank past the last word or chosen ranks whose counts are all 0, 2 for bad options or a file that can't be read, and 3 if the output can't be written, or 141 if that's because a pipe was closed. A million different words take about 10 seconds.
+The exit code is:
+- 0 for either kind of report.
+- 1 for bad counts, a rank past the last word, or chosen ranks whose counts are all 0.
+- 2 for bad options, or a file that can't be read.
+- 3 if the output can't be written, or 141 if that's because a pipe was closed.
 
 ## Seeing where the curve misses
 `--table` follows the report with a row for each fitted rank. The fields have one tab between them:
@@ -71,11 +126,9 @@ To save the table alone:
 
     out/zipf-fit --table counts.txt | LC_ALL=C sed -n '/^rank[[:blank:]]/,$p' > table.tsv
 
-- `word` is your word, byte for byte, unless it has a `"` in it. It's then put between double quotes, with each of its own doubled, so `"work` becomes `"""work"`. Quotes in the input mean nothing special. Equal counts are ranked in the byte order of your own words, so `The` comes before `and`. Bare counts have no such column. A spreadsheet may take a word that starts with `=`, `+` or `-` for a formula, so have it import the column as text.
+- `word` is your word, byte for byte. If it has a `"`, it's put between double quotes with its own doubled, so `"work` becomes `"""work"`. Quotes in the input mean nothing special. Equal counts are in the byte order of your own words, so `The` comes before `and`. Bare counts have no such column. Have a spreadsheet import it as text, or a word that starts with `=`, `+` or `-` may be taken for a formula.
 - `observed` is your count in full, without leading zeros.
-- `expected` is the fitted ranks' total, times the rank's probability under the estimate, before that's rounded. It has two places, or ten significant digits from a billion up. It's worked out in logarithms, so its last digit can be off if a count has tens of thousands of digits or more.
-
-A report with no estimate has its table too, but without the `expected` column, since no one curve is the answer. To get a curve, fix a parameter.
+- `expected` is the fitted ranks' total, times the rank's probability under the unrounded estimate. It has two places, or ten significant digits from a billion up. Its last digit can be off if a count has tens of thousands of digits. A report with no estimate has no such column, so fix a parameter to get one.
 
 ## Comparing two texts
 A longer text has more rare words, and they move the exponent. So fit the same ranks of both texts, with the same bounds, and ask for intervals:
@@ -100,56 +153,27 @@ If the two texts' intervals overlap widely, the difference could be chance. Don'
 
 **These 95% intervals are too narrow for running text.** They assume independent words, known ranks and a curve that suits the counts. Real words come in bursts, their ranks are taken from the same counts, and no text follows the curve exactly. So a gap between two intervals doesn't by itself show that the texts differ.
 
-Every line is still read, checked and ranked, and `words:` counts them all. Only the chosen ranks are fitted, even if that splits a tie. They keep their numbers, so with `--min-rank 11` the first weight is 1 / (11 + offset) ^ exponent. The probabilities, the log-likelihood and every test for flatness see those ranks alone.
+Every line is still read, checked, ranked and counted in `words`. The fit and the tests for flatness see only the chosen ranks, even if that splits a tie. Those keep their numbers, so with `--min-rank 11` the first weight is 1 / (11 + offset) ^ exponent.
 
-An interval runs from a parameter's lowest value to its highest, among all the pairs within your bounds that fit about equally well. If those lie around several peaks, it spans them all. Its ends are rounded and flagged as estimates are, and the report warns if one is on a bound. A fixed parameter has no interval, and nor does a report with no estimate.
+An interval spans a parameter's values among all the pairs within your bounds that fit about equally well, even around several peaks. Its ends are rounded and flagged as estimates are, and the report warns if one is on a bound. A fixed parameter has no interval, and nor does a report with no estimate.
+
+## Limits
+- The fit treats the words of the text as independent draws, and their ranks as known. So when most words are seen only once or twice, the estimate itself can be far off. The counts from 10,000 draws of 10,000 equally likely words can get an exponent of about 0.7.
+- Write counts with no spaces in them. A bare count that's written `92 400` is read as the word `92` with the count 400.
+- The counting recipes keep a text's byte-order mark as part of its first word.
+- A million different words take about 10 seconds. Upper bounds near 1e308 are slow: on 100,000 words they took about 20 seconds, against half a second.
 
 ## How it decides
-Below, *first* is the first rank that's fitted, which is 1 unless you give `--min-rank`.
+Below, *first* is the first rank that's fitted. Sums are done in logarithms, scaled by the largest term.
 
-**The search.** Each offset has one best exponent, which is found as the root of the likelihood's slope. The search steps through the offsets, by at most a factor of 1.5 in first + offset, and climbs every peak that it passes. The answer is the best *summit*, which is a peak or a bound that the likelihood rises to. A step can cross a dip and a peak together, so the search looks for a dip on both sides of each summit, and takes smaller steps if there is one. It can still miss a peak whose first + offset is within about a thousandth of a summit's. Sums are done in logarithms, scaled by the largest term. The look for dips and the search with lifted bounds, below, replace each long run of ranks with twenty weighted points that give the same sums apart from rounding, so they add little time.
+**The search** steps through the offsets, by at most a factor of 1.5 in first + offset, finds the one best exponent at each, and climbs every peak that it passes. It takes smaller steps if there's a dip near a summit, but can still miss a peak whose first + offset is within about a thousandth of a summit's. To save time, the look for dips, the lifted search and the intervals replace each long run of ranks with twenty weighted points.
 
-**Flatness.** A pair fits *about equally well* if its log-likelihood is within 1.92 of the best, which is the usual 95% likelihood-ratio limit. That is widened by the rounding error, which only matters for huge counts. There's no estimate if any of these holds:
-- Two such pairs within the bounds are *quite different*: one's exponent is at least twice the other's and 0.25 higher, or its first + offset is at least four times the other's. It finds the lowest and highest such offsets, and then searches all the offsets between them for quite different exponents. It finds those limits to about a millionth, so it can miss pairs that pass the test by less than that.
-- Both parameters are free, and the same test finds quite different pairs with the upper bounds *lifted*: each is raised to 1,000,000,000 if it's lower, and the lower bounds are kept. It measures from the best pair within those bounds. The report then shows no pair, and gives the best log-likelihood within your own bounds.
+**Flatness.** A pair fits *about equally well* if its log-likelihood is within 1.92 of the best, which is the usual 95% likelihood-ratio limit. That is widened by the rounding error, which only matters for huge counts. Two pairs are *quite different* if one's exponent is at least twice the other's and 0.25 higher, or its first + offset is at least four times the other's. There's no estimate if any of these holds:
+- There are rivals within your bounds. Pairs that pass the test by less than about a millionth can be missed.
+- Both parameters are free, and there are rivals with the upper bounds *lifted*: each is raised to a billion if it's lower, and the limit is measured from the best pair within those bounds. The report then shows no pair, and gives the best log-likelihood within your own bounds.
 - Both parameters are free, and equal probabilities fit about as well as any probabilities could.
 - No more words are fitted than there are free parameters.
 
-**Intervals** use that same limit, rounding error included. That starts to widen them in the sixth place at about a billion words, and beyond some trillions it alone sets their width. The offsets are searched again on the weighted points, in steps of about 4% in first + offset near the estimate. A lower peak can be missed if it shares such a step with a dip. Without `--intervals`, it's quicker to search along each bound for a pair that meets the limit, so the intervals are only worked out if rounding could decide that.
+**The limit of lifting.** Nothing is tried below your lower bounds, or above a billion unless your own bound is higher, so either can still hide rivals. With enough words or large enough counts, even nearly flat ones tell an offset of a billion from a quarter of that. They then get an estimate within your bounds, flagged if it's on one.
 
-**The limit of lifting.** Nothing is tried below your lower bounds, or above 1,000,000,000 unless your own bound is higher. So a lower bound can still hide quite different pairs, and so can that billion. You're warned if a pair on one of your own bounds fits about equally well. With enough words or large enough counts, even nearly flat ones tell an offset of a billion from a quarter of that. They then get an estimate within your bounds, flagged if it's on one.
-
-**To estimate one parameter from counts that can't separate the two, fix the other,** as with `--min-offset 2.7 --max-offset 2.7`. No bound is lifted then, and the estimate holds only for the value that you chose.
-
-The test treats the words of the text as independent draws, and their ranks as known. It doesn't say whether the curve suits the counts, which `--table` helps you to judge.
-
-## What's proved, and what's tested
-Below, *rivals* are two quite different pairs that fit about equally well, as "How it decides" defines them.
-
-Proved, for every run that doesn't crash or go on forever:
-- **Your options.** Exactly the ranks that you choose are fitted, within exactly your bounds. Once ranked, words outside those ranks have no effect on the verdict, the estimate or the intervals.
-- **The output.** A fit that exits with 0 has printed the report, then the table if you asked for it, and nothing else. The report is the same with or without the table. It counts all the words listed, names the ranks if you chose them, and has an estimate's intervals if you asked for them. A run fails only if its options, its file, its counts or its ranks were refused, or it couldn't write.
-- **Ranking.** There's one rank for each line that isn't blank. Sorting the counts loses none, and puts them in order from most to least. That the fit is given the counts that you wrote is only tested.
-- **The estimate** is the best summit that the search finds, and the log-likelihood is worked out for that pair, before it's rounded. The search tries both of the offset's bounds, and climbs to a peak wherever the likelihood rises at one step and falls at the next. No such peak beats the answer. Nor does any step, unless the likelihood still rises from it within your bounds. That no other pair is better is only tested.
-- **The verdict.** You get no estimate if the search finds rivals within your bounds, or there are no more words than free parameters. With neither parameter fixed, you also get none if it finds rivals with the upper bounds lifted, or judges the counts to be even. Otherwise you get one.
-- **Lifting** raises each upper bound to 1,000,000,000 if it's lower, and changes nothing else.
-- **Intervals.** Before rounding, an interval holds its estimate. It also holds every pair that its search returns, once an end that's very near a bound is moved onto it. That its ends are in the right place is only tested.
-- **Bounds and flags.** Every pair and interval that's shown is within your bounds. A value is printed as on its lower bound, on its upper bound or fixed exactly when it is, and rounding never moves it onto a bound, off one or past one. You're warned that an estimate, or the end of an interval that's shown, is on a bound exactly when it is, unless that parameter is fixed. An estimate with no intervals and no such warning gets the warning about a pair on a bound exactly when the search along the bounds says that an interval would reach one. That this search is right is only tested.
-- **The table's words and counts.** Each line's word and count stay together, and are ranked by the count's exact value, however long it is, and then by the word's bytes. Each fitted rank gets one row, in order, with that word, quoted if it has a `"`, and that count without leading zeros. So no row has a higher count than the row above it. By the usual rules for quotes, a word is read back exactly, and swallows nothing after it. The table has an `expected` column exactly when there's an estimate. The numbers in that column are only tested.
-
-Checked on every call, by a check that's proved never to be skipped:
-- Two pairs that are shown as rivals really are rivals, before they're rounded.
-
-The proofs stop at the arithmetic. They take the program's own log-likelihood, its limit of 1.92 and its test for even counts as given. They don't rule out a NaN (a number that's undefined), which could spoil the ranking or the choice of the best pair. Nor do they say that a search finds all that there is. So these are only tested:
-- That the log-likelihood is right, and that no pair within the bounds is more likely, even if there are two peaks, or a bound is close to a peak or a dip. These are compared with the plain formula on generated counts and bounds, and with curves whose parameters are known.
-- That no rivals are missed. Generated counts are scaled to the point where they gain an estimate, and both sides of it are compared with the plain formula. Other tests sit on the edges of 2, 0.25, 4 and 1.92.
-- That an interval's ends are right, and that it leaves out no pair that fits about equally well. The plain formula is tried just inside and outside each end, on generated counts and bounds, and on ridges with two peaks.
-- That an estimate has a warning just if a pair with a free parameter on its bound fits about equally well, with or without `--intervals`. That's compared with the plain formula on generated counts and bounds, and with the intervals for bounds at their very ends.
-- That the table's expected counts are those of the estimate before it's rounded, and add up to the observed ones, and that its header suits its rows.
-- That a standard reader of tab-separated files gets back each word and its count.
-- That chosen ranks get the weights of their own numbers, and that only the ranks that should be are refused.
-- That the weighted points give the same sums and the same verdict as the ranks that they replace, and keep lifting and intervals cheap.
-- That nothing overflows, underflows or gives a NaN, with counts of thousands of digits and bounds up to the largest float.
-- That counts and options are read as you wrote them, that all valid ones are accepted, and that each failure gets the right exit code.
-- That the printed digits are right, that a value is moved onto a bound only if it's very near, and that a report that shows no pair words its reason correctly.
-- That this page's examples print what's shown, and that its recipes keep every word of a text or a table, whatever its bytes, in the C, UTF-8 and Latin-1 locales.
+**Intervals** use the same limit of 1.92. Its rounding error starts to widen them in the sixth place at about a billion words, and beyond some trillions it alone sets their width. Their search takes steps of about 4% in first + offset near the estimate, and can miss a lower peak that shares a step with a dip.

@@ -10,11 +10,13 @@ fail() {
   exit 1
 }
 
-# Each indented block goes in a file of its own, and a prompt starts a new one.
+# Each indented block goes in a file of its own, and a prompt starts a new one. Their names sort in
+# the page's order, since one example makes the text that the next one counts.
 mkdir blocks out locales
 awk '
   /^    \$ / { inside = 0; gap = "" }
-  /^    / { if (!inside) n++; inside = 1; print gap substr($0, 5) > ("blocks/" n); gap = ""; next }
+  /^    / && !inside { file = sprintf("blocks/%02d", ++n); inside = 1 }
+  /^    / { print gap substr($0, 5) > file; gap = ""; next }
   /^$/ { if (inside) gap = "\n"; next }
   { inside = 0; gap = "" }
 ' "$(dirname "$0")/../README.md"
@@ -55,17 +57,16 @@ run() {
   LOCPATH="$PWD/locales" LC_ALL=$locale sh -c "$1" < /dev/null > output 2>&1
 }
 
-# A block that starts with a prompt shows the command's output.
 check_example() {
-  run "$(sed -n '1s/^\$ //p' "$block")" || fail "it failed"
+  run "$command" || fail "it failed"
   tail -n +2 "$block" | cmp -s - output || fail "the output isn't as shown"
 }
 
 check_counting() {
-  for name in README.md first.txt second.txt; do cp "$1.text" "$name"; done
+  for name in text.txt first.txt second.txt; do cp "$1.text" "$name"; done
 
   # A recipe that fits the first 200 ranks refuses the texts that have fewer, after counting them.
-  run "$(cat "$block")" || grep -q 'past the last word' output || fail "$1.text failed"
+  run "$command" || grep -q 'past the last word' output || fail "$1.text failed"
   sort "$1.counts" > due
   for piped in piped.*; do
     sed 's/^ *//' "$piped" | sort | cmp -s - due || fail "$1.text was miscounted"
@@ -79,18 +80,21 @@ check_counting() {
 
 check_saving() {
   sed 's/^\([0-9]*\) \(.*\)/\2 \1/' "$1.counts" > counts.txt
-  run "$(cat "$block")" || fail "$1.counts failed"
+  run "$command" || fail "$1.counts failed"
   "$PROGRAM" --table counts.txt | tail -n "$(($(wc -l < counts.txt) + 1))" | cmp -s - table.tsv ||
     fail "the table of $1.counts wasn't saved whole"
 }
 
 for locale in $locales; do
   for block in blocks/*; do
-    case $(cat "$block") in
-      '$ '*) check_example ;;
+    # A block that starts with a prompt has one command, and shows its output.
+    prompted=$(sed -n '1s/^\$ //p' "$block")
+    command=${prompted:-$(cat "$block")}
+    [ -z "$prompted" ] || check_example
+    case $command in
       *--count-first*) for text in latin1 utf8 short bytes; do check_counting "$text"; done ;;
       *table.tsv*) for text in latin1 utf8 short bytes; do check_saving "$text"; done ;;
-      *) fail "this script has no check for a block" ;;
+      *) [ -n "$prompted" ] || fail "this script has no check for a block" ;;
     esac
   done
 done
