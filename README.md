@@ -176,4 +176,4 @@ Below, *first* is the first rank that's fitted. Sums are done in logarithms, sca
 
 **The limit of lifting.** Nothing is tried below your lower bounds, or above a billion unless your own bound is higher, so either can still hide rivals. With enough words or large enough counts, even nearly flat ones tell an offset of a billion from a quarter of that. They then get an estimate within your bounds, flagged if it's on one.
 
-**Intervals** use the same limit of 1.92. Its rounding error starts to widen them in the sixth place at about a billion words, and beyond some trillions it alone sets their width. Their search takes steps of about 4% in first + offset near the estimate, and can miss a lower peak that shares a step with a dip.
+**Intervals** use the same limit of 1.92. Its rounding error starts to widen them in the sixth place at about a billion words, and beyond some trillions it alone sets their width. Their search takes steps of about 4% in first + offset near the estimate, and can miss a lower peak that shares a step with a dip. Without `--intervals`, a quicker search along your bounds warns you if a pair on one fits about equally well.
